@@ -1,0 +1,105 @@
+// The pins, and the only ways in which they can move. Other files can read a Board but can't write
+// to one, so the claims here hold whatever the page does.
+import ./holes { Hole, hole_count, neighbors }
+
+// A pin's depth is how far it stands out. It's 0 at the back stop, and `travel` at the front one.
+pub const travel = 100
+pub type Depth = Int where 0 <= it <= travel
+
+// Forces are in thousandths of a pin's weight.
+pub type Friction = Int where 200 <= it <= 1000
+
+// The force on a pin for each step that one of its neighbors is pushed.
+const rub_per_step = 30
+
+pub data Pin { hole: Hole, friction: Friction, depth: Depth }
+pub type Side = back | front
+
+// An object as the pins meet it: the side that it comes from, and how far it reaches along each
+// hole, past the stop on that side.
+pub data Solid { side: Side, reach: List<Depth> } where reach.size == hole_count
+
+pub fn Solid.nothing() -> Solid {
+  Solid { side: :back, reach: List.filled(hole_count, Depth(0)) }
+}
+
+// How far a pin would have to slide to be clear of the object. It's negative if there's a gap.
+fn Solid.overlap(self, pin: Pin) -> Int {
+  match @side {
+    :back => @reach[pin.hole] - pin.depth
+    :front => @reach[pin.hole] - (travel - pin.depth)
+  }
+}
+
+// The depth at which a pin rests on the object.
+spec fn surface(solid: Solid, hole: Hole) -> Int {
+  if solid.side == :back { solid.reach[hole] } else { travel - solid.reach[hole] }
+}
+
+spec fn is_inside(pin: Pin, solid: Solid) -> Bool {
+  if solid.side == :back {
+    pin.depth < surface(solid, pin.hole)
+  } else {
+    pin.depth > surface(solid, pin.hole)
+  }
+}
+
+pub type Board { pub readonly pins: List<Pin>, pub readonly pressed: Solid }
+  // Every pin stays in its own hole. Depth keeps it at a whole number between its stops.
+  claim @pins.size == hole_count
+  claim every hole in 0..hole_count { @pins[hole].hole == hole }
+  // No pin is inside the object that's being pressed.
+  claim every pin in @pins { not is_inside(pin, @pressed) }
+
+pub fn Board.new(frictions: [Friction]) -> Board {
+  require frictions.size == hole_count
+  claim every pin in result.pins { pin.depth == 0 and pin.friction == frictions[pin.hole] }
+
+  pins = List.filled_by(hole_count, hole => Pin { hole, friction: frictions[hole], depth: 0 })
+  Board { pins, pressed: Solid.nothing() }
+}
+
+pub fn Board.standing_count(self) -> Int { @pins.count(pin => pin.depth > 0) }
+
+// Puts an object in place of the one that was being pressed. It pushes the pins that are in its
+// way, and they drag their neighbors a little.
+pub fn Board.press(edit self, take solid: Solid) {
+  claim @pressed == solid
+  claim every pin in old @pins { @pins[pin.hole].friction == pin.friction }
+
+  // The pins that were in the way copy the shape exactly.
+  claim every pin in old @pins {
+    if is_inside(pin, solid) { @pins[pin.hole].depth == surface(solid, pin.hole) }
+  }
+
+  // No pin moves toward the object.
+  claim every pin in old @pins {
+    depth = @pins[pin.hole].depth
+    if solid.side == :back { depth >= pin.depth } else { depth <= pin.depth }
+  }
+
+  // A pin only moves if it was in the way, or one of its neighbors was.
+  claim every pin in old @pins {
+    @pins[pin.hole] == pin
+      or is_inside(pin, solid)
+      or any other in neighbors(pin.hole) { is_inside((old @pins)[other], solid) }
+  }
+
+  pushes = @pins.map(pin => Depth(max(solid.overlap(pin), 0)))
+  pins = @pins.map(pin => {
+    steps = if pushes[pin.hole] > 0 { pushes[pin.hole] } else { dragged_steps(pin, pushes) }
+    depth = if solid.side == :back { pin.depth + steps } else { pin.depth - steps }
+
+    // A dragged pin may reach its stop.
+    Pin { ..pin, depth: depth.clamp(0, travel) }
+  })
+
+  self = Board { pins, pressed: solid }
+}
+
+// A looser pin is dragged further, and a stiff one may not move at all.
+fn dragged_steps(pin: Pin, pushes: [Depth]) -> Int {
+  var rub = 0
+  for other in neighbors(pin.hole) { rub += pushes[other] * rub_per_step }
+  rub / pin.friction
+}

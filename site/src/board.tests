@@ -1,0 +1,58 @@
+import ./holes { columns }
+
+// This hole is well away from the edges.
+const middle = 30 * columns + 40
+
+fn even_board(friction: Friction) -> Board { Board(List.filled(hole_count, friction)) }
+
+fn spike(side: Side, hole: Hole, reach: Depth) -> Solid {
+  Solid { side, reach: List.filled_by(hole_count, other => if other == hole { reach } else { 0 }) }
+}
+
+fn slab(side: Side, reach: Depth) -> Solid { Solid { side, reach: List.filled(hole_count, reach) } }
+
+test "a pushed pin drags its six neighbors a little, and nothing else" {
+  var board = even_board(300)
+  board.press(spike(:back, middle, 80))
+  expect board.pins[middle].depth == 80
+  expect neighbors(middle).all(hole => board.pins[hole].depth == 8)
+  expect board.standing_count() == 7
+}
+
+test "a stiff neighbor is dragged less than a loose one" {
+  var frictions = List.filled(hole_count, Friction(200))
+  frictions[middle + 1] = 1000
+  var board = Board(frictions)
+  board.press(spike(:back, middle, 100))
+  expect (board.pins[middle - 1].depth, board.pins[middle + 1].depth) == (15, 3)
+}
+
+test "a pin in a corner drags only the neighbors that it has" {
+  var board = even_board(300)
+  board.press(spike(:back, 0, 80))
+  expect board.pins.filter(pin => pin.depth > 0).map(pin => Int(pin.hole)) == [0, 1, columns]
+}
+
+test "the relief stays when the object is taken away" {
+  var board = even_board(300)
+  board.press(spike(:back, middle, 80))
+  relief = board.pins
+  board.press(Solid.nothing())
+  expect board.pins == relief
+}
+
+test "pressing from the front sends pins back, and drags their neighbors back too" {
+  var board = even_board(300)
+  board.press(slab(:back, 90))
+  board.press(spike(:front, middle, 70))
+  expect board.pins[middle].depth == 30
+  expect board.pins[middle + 1].depth == 84
+  expect board.pins[middle + 2].depth == 90
+}
+
+test "a pin isn't dragged past its stop" {
+  var board = even_board(200)
+  board.press(spike(:back, middle, 100))
+  board.press(spike(:back, middle + 1, 100))
+  expect board.pins[middle].depth == travel
+}
