@@ -9,8 +9,20 @@ pub type Depth = Int where 0 <= it <= travel
 // Forces are in thousandths of a pin's weight.
 pub type Friction = Int where 200 <= it <= 1000
 
+// The part of a pin's weight that acts along its hole. It's positive toward the front.
+pub type Pull = Int where -1000 <= it <= 1000
+
+// How hard a tap shakes a pin.
+pub type Jolt = Int where 0 <= it <= 2000
+
 // The force on a pin for each step that one of its neighbors is pushed.
 const rub_per_step = 30
+
+// How much harder a pin is to move for each neighbor that's stuck fast.
+const hold_per_neighbor = 15
+
+// A pin that slips goes one step further for each this much force that it has to spare.
+const force_per_step = 110
 
 pub data Pin { hole: Hole, friction: Friction, depth: Depth }
 pub type Side = back | front
@@ -31,6 +43,14 @@ fn Solid.overlap(self, pin: Pin) -> Int {
   }
 }
 
+// The furthest back and the furthest forward that the object leaves a pin room to go.
+fn Solid.room(self, hole: Hole) -> (Int, Int) {
+  match @side {
+    :back => (@reach[hole], travel)
+    :front => (0, travel - @reach[hole])
+  }
+}
+
 // The depth at which a pin rests on the object.
 spec fn surface(solid: Solid, hole: Hole) -> Int {
   if solid.side == :back { solid.reach[hole] } else { travel - solid.reach[hole] }
@@ -44,10 +64,21 @@ spec fn is_inside(pin: Pin, solid: Solid) -> Bool {
   }
 }
 
+spec fn is_free(solid: Solid, hole: Hole, depth: Int) -> Bool {
+  if solid.side == :back {
+    surface(solid, hole) <= depth <= travel
+  } else {
+    0 <= depth <= surface(solid, hole)
+  }
+}
+
 pub type Board { pub readonly pins: List<Pin>, pub readonly pressed: Solid }
   // Every pin stays in its own hole. Depth keeps it at a whole number between its stops.
   claim @pins.size == hole_count
   claim every hole in 0..hole_count { @pins[hole].hole == hole }
+  claim every method {
+    every pin in old @pins { @pins[pin.hole].friction == pin.friction }
+  }
   // No pin is inside the object that's being pressed.
   claim every pin in @pins { not is_inside(pin, @pressed) }
 
@@ -65,7 +96,6 @@ pub fn Board.standing_count(self) -> Int { @pins.count(pin => pin.depth > 0) }
 // way, and they drag their neighbors a little.
 pub fn Board.press(edit self, take solid: Solid) {
   claim @pressed == solid
-  claim every pin in old @pins { @pins[pin.hole].friction == pin.friction }
 
   // The pins that were in the way copy the shape exactly.
   claim every pin in old @pins {
@@ -102,4 +132,47 @@ fn dragged_steps(pin: Pin, pushes: [Depth]) -> Int {
   var rub = 0
   for other in neighbors(pin.hole) { rub += pushes[other] * rub_per_step }
   rub / pin.friction
+}
+
+// Lets the pins slip for one tick, under gravity and a jolt for each hole. They go the way that
+// gravity pulls, and a board that's upright sheds them toward the back.
+pub fn Board.slip(edit self, pull: Pull, jolts: [Jolt]) {
+  require jolts.size == hole_count
+  claim @pressed == old @pressed
+
+  // Only a pin whose friction has been overcome is released.
+  claim every pin in old @pins {
+    if pull.abs() + jolts[pin.hole] <= pin.friction { @pins[pin.hole] == pin }
+  }
+
+  // No pin slides uphill.
+  claim every pin in old @pins {
+    depth = @pins[pin.hole].depth
+    if pull > 0 { depth >= pin.depth } else { depth <= pin.depth }
+  }
+
+  // A pin that's pulled hard enough to beat all six neighbors too does move, if it has room to.
+  claim every pin in old @pins {
+    next = if pull > 0 { pin.depth + 1 } else { pin.depth - 1 }
+    if pull.abs() + jolts[pin.hole] > pin.friction + 90 and is_free(@pressed, pin.hole, next) {
+      @pins[pin.hole].depth != pin.depth
+    }
+  }
+
+  spares = @pins.map(pin => pull.abs() + jolts[pin.hole] - pin.friction)
+  pins = @pins.map(pin => {
+    steps = slipped_steps(pin.hole, spares)
+    (back, front) = @pressed.room(pin.hole)
+    depth = if pull > 0 { min(pin.depth + steps, front) } else { max(pin.depth - steps, back) }
+    Pin { ..pin, depth }
+  })
+
+  @pins = pins
+}
+
+// `spares` has the force that's left at each hole once the pin's own friction is taken off.
+fn slipped_steps(hole: Hole, spares: [Int]) -> Int {
+  if spares[hole] <= 0 { return 0 }
+  spare = spares[hole] - hold_per_neighbor * neighbors(hole).count(other => spares[other] <= 0)
+  if spare > 0 { 1 + spare / force_per_step } else { 0 }
 }

@@ -56,3 +56,53 @@ test "a pin isn't dragged past its stop" {
   board.press(spike(:back, middle + 1, 100))
   expect board.pins[middle].depth == travel
 }
+
+fn calm() -> List<Jolt> { List.filled(hole_count, Jolt(0)) }
+
+test "a pull that only equals a pin's friction doesn't release it" {
+  var board = even_board(500)
+  board.slip(500, calm())
+  expect board.standing_count() == 0
+  board.slip(501, calm())
+  expect board.pins.all(pin => pin.depth == 1)
+}
+
+test "a pin slips faster when it has more force to spare" {
+  var board = even_board(300)
+  board.slip(850, calm())
+  expect board.pins[middle].depth == 6
+}
+
+test "stuck neighbors hold a loose pin back" {
+  var frictions = List.filled(hole_count, Friction(1000))
+  frictions[middle] = 400
+  var board = Board(frictions)
+  board.slip(490, calm())
+  expect board.standing_count() == 0
+  board.slip(491, calm())
+  expect board.standing_count() == 1
+}
+
+test "a jolt adds to gravity, and an upright board sheds pins toward the back" {
+  var board = even_board(500), jolts = calm()
+  board.press(slab(:back, 50))
+  board.press(Solid.nothing())
+  jolts[middle] = 400
+  board.slip(0, jolts)
+  expect board.pins[middle].depth == 50
+  board.slip(200, jolts)
+  expect (board.pins[middle].depth, board.pins[middle + 1].depth) == (51, 50)
+  jolts[middle] = 820
+  board.slip(0, jolts)
+  expect board.pins[middle].depth == 48
+}
+
+test "falling pins come to rest on an object that's held against either side" {
+  var board = even_board(200)
+  board.press(spike(:front, middle, 37))
+  for _ in 0..15 { board.slip(1000, calm()) }
+  expect (board.pins[middle].depth, board.pins[middle + 1].depth) == (63, 100)
+  board.press(spike(:back, middle, 41))
+  for _ in 0..15 { board.slip(-1000, calm()) }
+  expect (board.pins[middle].depth, board.standing_count()) == (41, 1)
+}

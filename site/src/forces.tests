@@ -1,0 +1,30 @@
+import ./holes { hole_near }
+import ./point { point }
+
+test "gravity's pull is the sine of the tilt" {
+  expect [pull_at(-60), pull_at(-30), pull_at(0), pull_at(10), pull_at(45)]
+    == [-866, -500, 0, 174, 707]
+  for tilt in 1..=max_tilt {
+    expect pull_at(tilt) > pull_at(tilt - 1) and pull_at(-tilt) == -pull_at(tilt)
+  }
+}
+
+test "the steepest tilt frees most of the pins, but not all" {
+  stubborn = frictions(each(1, 2, 3)).count(friction => friction >= pull_at(max_tilt))
+  expect 20 < stubborn < 500
+}
+
+test "a tap reaches near pins first, and shakes them harder" {
+  (near, far) = (hole_near(point(-40.0, 0.0)), hole_near(point(40.0, 0.0)))
+  early = Tap { place: point(-42.0, 0.0), seed: 1, age: 2 }
+  late = Tap { ..early, age: 25 }
+  expect jolts([early])[near] > 0 and jolts([early])[far] == 0
+  expect jolts([late])[near] == 0 and jolts([late])[far] > 0
+  expect early.strength_at(position(near)) > 1.5 * late.strength_at(position(far))
+}
+
+test "a tap isn't spent until its ring has crossed the whole board" {
+  tap = Tap { place: point(-54.0, -38.0), seed: 1, age: ring_ticks }
+  expect tap.is_spent() and jolts([tap]).all(jolt => jolt == 0)
+  expect any age in 0..ring_ticks { jolts([Tap { ..tap, age }])[hole_count - 1] > 0 }
+}
