@@ -1,0 +1,58 @@
+// The hand that holds an object against the board. It pushes the object in, drags it after its aim,
+// and once it has been let go, finishes the print before it draws the object out.
+import ./board { Depth, Side, Solid, travel }
+import ./mould { Mould, Pose }
+import ./point { Point, distance }
+
+// How many steps the object goes in, or comes out, in a tick.
+const push_speed = 11
+const withdraw_speed = 25
+
+// One use of an object. While it's dragged it rides up by as much as `lift`, so that its wake is
+// lower than its print. `top_speed` is in pitches a tick.
+pub data Stroke {
+  mould: Frozen<Mould>,
+  side: Side,
+  pose: Pose,
+  aim: Point,
+  lift: Depth = 0,
+  top_speed: F64 = 6.0,
+}
+
+pub type Phase = holding | finishing | withdrawing
+
+pub data Hand { stroke: Stroke, phase: Phase, sunk: Depth = 0 }
+
+pub fn Hand.solid(self) -> Solid {
+  Solid { side: @stroke.side, reach: @stroke.mould.reach(@stroke.pose, @sunk) }
+}
+
+pub fn Hand.is_clear(self) -> Bool { @phase == :withdrawing and @sunk == 0 }
+
+// Where the hand goes in the next tick. No step is longer than a pitch, so that a fast drag can't
+// jump over a pin.
+pub fn Hand.next_steps(self) -> List<Hand> {
+  from = @stroke.pose.place
+  to = @next_place()
+  way = distance(from, to)
+  (phase, sunk) = @next_push(way)
+  count = way.ceil().to_int_clamped(low: 1, high: 100)
+  List.filled_by(count, step => {
+    place = if step + 1 == count { to } else { from.mix(to, F64(step + 1) / F64(count)) }
+    Hand { stroke: Stroke { ..@stroke, pose: Pose { ..@stroke.pose, place } }, phase, sunk }
+  })
+}
+
+// The hand goes half of the way to its aim, which smooths a pointer that moves in jerks.
+fn Hand.next_place(self) -> Point {
+  place = @stroke.pose.place
+  way = distance(place, @stroke.aim)
+  if way < 0.1 { @stroke.aim } else { place.mix(@stroke.aim, min(0.5, @stroke.top_speed / way)) }
+}
+
+fn Hand.next_push(self, speed: F64) -> (Phase, Depth) {
+  is_printed = @phase == :finishing and speed == 0.0 and @sunk == travel
+  if is_printed or @phase == :withdrawing { return (:withdrawing, max(@sunk - withdraw_speed, 0)) }
+  wanted = travel - (speed * 160.0).to_int_clamped(0, @stroke.lift)
+  (@phase, wanted.clamp(@sunk - push_speed, @sunk + push_speed))
+}

@@ -1,0 +1,140 @@
+import ./board { Side, travel }
+import ./holes { hole_near, position }
+import ./mould { Mould, Pose }
+import ./point { distance, point }
+
+// A flat disk, which is 12 pitches across.
+fn puck(place: Point, side: Side = :back) -> Stroke {
+  mould = Mould.cast(15.0, at => if at.length() < 0.8 { 1.0 } else { 0.0 })
+  Stroke { mould: Frozen.of(mould), side, pose: Pose { place }, aim: place }
+}
+
+fn slab() -> Stroke {
+  Stroke { ..puck(point(0.0, 0.0)), pose: Pose { size: 12.0 } }
+}
+
+fn run(edit toy: Toy, ticks: Int) {
+  for _ in 0..ticks { toy.tick() }
+}
+
+fn settle(edit toy: Toy) {
+  while not toy.is_at_rest() { toy.tick() }
+}
+
+fn depth_at(toy: Toy, x: F64, y: F64) -> Int { toy.board.pins[hole_near(point(x, y))].depth }
+
+fn full_board() -> Toy {
+  var toy = Toy(7)
+  toy.perform([slab()])
+  settle(edit toy)
+  toy
+}
+
+test "a press that's let go at once still leaves a whole print" {
+  var toy = Toy(7)
+  toy.grab(puck(point(10.0, 5.0)))
+  toy.let_go()
+  settle(edit toy)
+  for pin in toy.board.pins {
+    away = distance(position(pin.hole), point(10.0, 5.0))
+    if away < 5.8 { expect pin.depth == travel }
+    if away > 7.3 { expect pin.depth == 0 }
+  }
+
+  expect toy.board.pressed.reach.all(reach => reach == 0)
+}
+
+test "a second press finishes the first" {
+  var toy = Toy(7)
+  toy.grab(puck(point(-20.0, 0.0)))
+  toy.grab(puck(point(20.0, 0.0)))
+  expect depth_at(toy, -20.0, 0.0) == travel and depth_at(toy, 0.0, 0.0) == 0
+}
+
+test "a fast drag leaves an unbroken wake, which is lower than the prints at its ends" {
+  var toy = Toy(7)
+  toy.grab(Stroke {
+    ..puck(point(-40.0, 0.0)),
+    pose: Pose { place: point(-40.0, 0.0), size: 0.2 },
+    lift: 45,
+  })
+
+  run(edit toy, 12)
+  toy.drag(point(40.0, 0.0))
+  toy.let_go()
+  settle(edit toy)
+  expect depth_at(toy, -40.0, 0.0) == travel and depth_at(toy, 40.0, 0.0) == travel
+  for x in -10..35 { expect 55 <= depth_at(toy, F64(x), 0.0) < 80 }
+  expect depth_at(toy, 0.0, 4.0) == 0
+}
+
+test "a tilt of 30 degrees drops the pins that are loose at half their weight, and no others" {
+  var toy = full_board()
+  toy.lean(-30)
+  settle(edit toy)
+  for pin in toy.board.pins {
+    if pin.friction >= 500 { expect pin.depth == travel }
+    if pin.friction < 410 { expect pin.depth == 0 }
+  }
+}
+
+test "an object that's held keeps its pins out while the rest fall" {
+  var toy = full_board()
+  toy.grab(puck(point(0.0, 0.0)))
+  run(edit toy, 12)
+  toy.lean(-60)
+  run(edit toy, 150)
+  expect toy.board.pins.all(pin => position(pin.hole).length() > 5.8 or pin.depth == travel)
+  expect toy.board.standing_count() < 900
+  toy.let_go()
+  settle(edit toy)
+  expect toy.board.pins.count(pin => position(pin.hole).length() < 5.8 and pin.depth > 0) < 40
+}
+
+test "one tap crumbles a relief unevenly, and more so near the tap" {
+  var toy = full_board()
+  toy.tap(point(-48.0, 0.0), 1)
+  settle(edit toy)
+  near = toy.board.pins.filter(pin => position(pin.hole).x < -24.0)
+  far = toy.board.pins.filter(pin => position(pin.hole).x > 24.0)
+  expect near.sum(pin => travel - pin.depth) > 3 * far.sum(pin => travel - pin.depth) / 2
+  expect near.any(pin => pin.depth == travel) and near.any(pin => pin.depth < 65)
+}
+
+test "tilting and tapping together clear the whole board" {
+  var toy = full_board()
+  toy.lean(-60)
+  settle(edit toy)
+  expect toy.board.standing_count() > 0
+  for seed in 0..5 {
+    toy.tap(point(0.0, 0.0), u32(seed))
+    settle(edit toy)
+  }
+
+  expect toy.board.standing_count() == 0
+}
+
+type Offset = Int where -55 <= it <= 55
+type Ticks = Int where 0 <= it <= 12
+type Move = grab(Side, Offset) | drag(Offset) | let_go | lean(Tilt) | tap(Offset) | wait(Ticks)
+type Moves = List<Move> where it.size <= 10
+
+test "a toy that says it's at rest stays as it is" (moves: Moves) {
+  var toy = Toy(7)
+  for move in moves {
+    match move {
+      :grab(side, x) => toy.grab(puck(point(F64(x), 0.0), side: side))
+      :drag(x) => toy.drag(point(F64(x), 3.0))
+      :let_go => toy.let_go()
+      :lean(tilt) => toy.lean(tilt)
+      :tap(x) => toy.tap(point(F64(x), 0.0), 1)
+      :wait(ticks) => run(edit toy, ticks)
+    }
+  }
+
+  toy.let_go()
+  settle(edit toy)
+  pins = toy.board.pins
+  toy.tick()
+  expect toy.board.pins == pins
+}
