@@ -1,0 +1,82 @@
+// Draws the pins, from the furthest to the nearest.
+import browser
+import vectors { vec3 }
+import ./board { Pin }
+import ./camera { Camera, head_height }
+import ./forces { Tilt }
+import ./holes { Hole, neighbors, position }
+import ./lighting
+import ./metal { head_fill, level_count }
+import ./point { distance }
+
+// In pitches.
+const head_width = 0.98
+const shaft_width = 0.42
+
+pub type PinPainter { sheet: ImageBitmap, cell_size: Int }
+
+// `cell_size` is how many pixels wide a head's picture is.
+pub fn PinPainter.new(cell_size: Int) -> PinPainter {
+  tints = [vec3(0.84, 0.89, 0.96)]
+  (width, height) = (level_count * cell_size, tints.size * cell_size)
+  sheet = OffscreenCanvas(width, height)
+  pen = sheet.get_context("2d") else panic("a new canvas has a 2D context")
+  pixels = metal.sheet_pixels(tints, cell_size)
+  pen.put_image_data(ImageData(Uint8ClampedArray(pixels), width, height), 0, 0)
+  PinPainter { sheet: sheet.transfer_to_image_bitmap(), cell_size }
+}
+
+pub fn PinPainter.draw(self, pen: CanvasRenderingContext2D, pins: [Pin], tilt: Tilt) {
+  camera = Camera(tilt)
+  lit = lighting.brightness(pins, tilt)
+  cell = @cell_size
+  for ring in reverse rings(camera, pins) {
+    draw_shafts(pen, camera, ring.filter(hole => shows_shaft(pins, hole)), pins)
+    for hole in ring {
+      spot = camera.project(position(hole), head_height(pins[hole].depth))
+      size = spot.scale * head_width / head_fill
+      column = (lit[hole] * F64(level_count)).to_int_clamped(0, level_count - 1)
+      (left, top) = (spot.x - size / 2.0, spot.y - size / 2.0)
+      pen.draw_image(@sheet, column * cell, 0, cell, cell, left, top, size, size)
+    }
+  }
+}
+
+// Sorts the holes into thin rings round the place that the eye is over. A pin can only hide those
+// that are in rings further out, so a whole ring's shafts can be drawn in one stroke.
+fn rings(camera: Camera, pins: [Pin]) -> List<List<Hole>> {
+  center = camera.eye().xy()
+  var found = List<List<Hole>>()
+  for pin in pins {
+    ring = (distance(center, position(pin.hole)) * 1.5).to_int_clamped(low: 0)
+    while found.size <= ring { found.push([]) }
+    found[ring].push(pin.hole)
+  }
+
+  found
+}
+
+// The heads nearly touch, so a shaft only shows beside a lower pin or at the edge of the board.
+fn shows_shaft(pins: [Pin], hole: Hole) -> Bool {
+  depth = pins[hole].depth
+  depth > 6 and neighbors(hole).any(other => other == hole or pins[other].depth < depth - 6)
+}
+
+fn draw_shafts(pen: CanvasRenderingContext2D, camera: Camera, holes: [Hole], pins: [Pin]) {
+  first = holes.first() else return
+  pen.begin_path()
+  for hole in holes {
+    foot = camera.project(position(hole), 0.0)
+    head = camera.project(position(hole), head_height(pins[hole].depth))
+    pen.move_to(foot.x, foot.y)
+    pen.line_to(head.x, head.y)
+  }
+
+  width = camera.project(position(first), 0.0).scale * shaft_width
+  pen.stroke_style = "#2c3036"
+  pen.line_width = width
+  pen.stroke()
+  pen.stroke_style = "#9aa3ae"
+  pen.line_width = width * 0.3
+  pen.stroke()
+}
