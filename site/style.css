@@ -1,5 +1,120 @@
 @import "stet/look";
 
-/* The build works out the page's colors from this one. `stet doc PAGE-PARTS.look` has the other settings, and the classes. */
-@palette { color: #2a5bd7 }
-#board { width: 950px; aspect-ratio: 1280 / 920; }
+@palette { color: #d9a948; gray: warm }
+
+:root {
+  --font-heading: "Iowan Old Style", "Palatino Linotype", Palatino, Georgia, serif;
+  --brass: #e6c273;
+  --felt: #17332b;
+  background: #101315;
+}
+
+main {
+  display: grid;
+  grid-template:
+    "header aside" auto
+    "stage aside" minmax(0, 1fr)
+    "stand aside" auto / minmax(0, 1fr) 21.5rem;
+  height: 100dvh;
+  min-height: 34rem;
+  background: radial-gradient(ellipse 70% 80% at 24% 22%, #34403f, #1b2224 55%, #101315);
+}
+
+main > header {
+  grid-area: header;
+  display: flex;
+  flex-wrap: wrap;
+  align-items: baseline;
+  justify-content: space-between;
+  gap: 0 1.5rem;
+  padding: 1rem 1.75rem 0;
+}
+
+h1 { font-size: 1.7rem; font-weight: 500; letter-spacing: 0; color: #f4ead4 }
+
+#standing { color: var(--muted-foreground); font-variant-numeric: tabular-nums }
+#standing strong { color: var(--brass) }
+
+/* The canvas is as large as will fit in both directions. */
+.stage { grid-area: stage; container-type: size; display: grid; place-items: center }
+
+#board {
+  width: min(100cqw, 100cqh * 1280 / 920);
+  aspect-ratio: 1280 / 920;
+  touch-action: none;
+  user-select: none;
+}
+
+aside {
+  grid-area: aside;
+  display: flex;
+  flex-direction: column;
+  gap: 1rem;
+  padding: 1.1rem;
+  overflow-y: auto;
+  background: rgb(12 11 10 / 0.6);
+  border-left: 1px solid rgb(255 255 255 / 0.07);
+}
+
+.drawer {
+  display: grid;
+  grid-template-columns: repeat(4, minmax(0, 1fr));
+  gap: 4px;
+  padding: 8px;
+  border-radius: 8px;
+  background: linear-gradient(150deg, #7d4f2c, #452915);
+  box-shadow: inset 0 1px rgb(255 214 160 / 0.35), 0 6px 14px rgb(0 0 0 / 0.45);
+}
+
+.drawer button {
+  display: grid;
+  justify-items: center;
+  gap: 0.2rem;
+  padding: 0.6rem 0 0.35rem;
+  border-radius: 3px;
+  font-size: 0.75rem;
+  color: #cfdcd2;
+  background: var(--felt);
+  box-shadow: inset 2px 3px 7px rgb(0 0 0 / 0.65);
+}
+
+.drawer canvas {
+  width: 3.4rem;
+  height: 3.4rem;
+  object-fit: contain;
+  filter: drop-shadow(2px 3px 2px rgb(0 0 0 / 0.7));
+  transition: scale 0.15s;
+}
+
+.drawer button:hover canvas { scale: 1.1 }
+
+.drawer button[aria-pressed="true"] {
+  color: #fff3d0;
+  background: #2c5c4b;
+  box-shadow: inset 0 0 0 2px var(--brass);
+}
+
+.settings {
+  display: grid;
+  grid-template-columns: auto minmax(0, 1fr) 2.8rem;
+  align-items: center;
+  gap: 0.6rem 0.75rem;
+}
+
+.settings > :is(span, label) { font-weight: 400; color: var(--muted-foreground) }
+.settings > .segmented { grid-column: span 2; display: flex; width: auto }
+.settings > .segmented button { flex: 1 }
+.settings output { text-align: end; font-variant-numeric: tabular-nums }
+
+@media (max-width: 52rem) {
+  main {
+    grid-template: "header" "stage" "stand" "aside" 1fr / minmax(0, 1fr);
+    height: auto;
+    min-height: 100dvh;
+  }
+
+  main > header { padding: 0.75rem 1rem 0.25rem }
+  h1 { font-size: 1.4rem }
+  .stage { aspect-ratio: 1280 / 920; max-height: 90dvh; width: 100% }
+  aside { border-left: 0 }
+}

@@ -1,8 +1,21 @@
+import ./drawer { Drawer, Grip }
+import ./holes { hole_count }
+import ./play
 import ./stage { Stage }
 
 view Page() {
   <main class="dark">
-    <h1>"Hoofprints in a Pin Board"</h1>
+    <header>
+      <h1>"Hoofprints in a Pin Board"</h1>
+      <p id="standing">
+        <strong>{play.standing_count.with_commas()}</strong>
+        " of {hole_count.with_commas()} pins out"
+      </p>
+    </header>
     <Stage/>
+    <aside aria-label="Things to press">
+      <Drawer/>
+      <Grip/>
+    </aside>
   </main>
 }

@@ -1,7 +1,68 @@
-import test_tabs { css, open_tab, wait }
+import test_tabs { css, wait }
+import ./helpers { canvas, looks_raised, open_board, pixel_of, point_at, press_at, standing }
+import ./point { point }
 
-test "the page draws pins" with test_tabs {
-  tab = open_tab("/")
-  wait(2s)
-  expect tab.color_at(css("#board"), 475.0, 330.0).a > 0
+with test_tabs
+
+test "a click presses a hoof where the pointer is" {
+  tab = open_board()
+  expect tab.texts(css("#standing")) == ["0 of 7,200 pins out"]
+  press_at(tab, -20.0, 5.0)
+
+  // A hoof is an oval of about 26 by 27 pitches, and there are 1.15 pins to a square pitch.
+  expect 620 < standing(tab) < 760
+  expect looks_raised(tab, -20.0, -7.0) and not looks_raised(tab, 20.0, -7.0)
+}
+
+test "twice the size makes four times the print" {
+  tab = open_board()
+  tab.type("Size", "200")
+  press_at(tab, 0.0, 0.0)
+  expect tab.is_visible("200%") and 2400 < standing(tab) < 2900
+}
+
+test "a horseshoe that's turned half way round opens upward" {
+  tab = open_board()
+  tab.click("Horseshoe")
+  press_at(tab, -22.0, 0.0)
+  tab.type("Turn", "180")
+  press_at(tab, 22.0, 0.0)
+  expect looks_raised(tab, -22.0, -13.0) and not looks_raised(tab, -22.0, 13.0)
+  expect looks_raised(tab, 22.0, 13.0) and not looks_raised(tab, 22.0, -13.0)
+}
+
+test "pressing from the front sends pins back" {
+  tab = open_board()
+  press_at(tab, 0.0, 0.0)
+  out = standing(tab)
+  tab.click("In front")
+  press_at(tab, 0.0, 0.0, depth: 100)
+  expect standing(tab) < out - 100 and not looks_raised(tab, 0.0, -12.0)
+}
+
+test "dragging leaves a wake, and moving after letting go doesn't" {
+  tab = open_board()
+  point_at(tab, -30.0, 0.0)
+  tab.pointer_down()
+  wait(300ms)
+  point_at(tab, 0.0, 0.0)
+  tab.pointer_up()
+  point_at(tab, 35.0, 0.0)
+  wait(1s)
+
+  // The wake adds a band of 30 by 29 pitches to the print, with the pins that it drags along.
+  expect 1620 < standing(tab) < 1820
+}
+
+test "a second finger doesn't take the object, and a touch that's interrupted lets it go" {
+  tab = open_board()
+  (left, right) = (pixel_of(tab, point(-25.0, 0.0)), pixel_of(tab, point(25.0, 0.0)))
+  tab.finger_down(css(canvas), left.x, left.y)
+  tab.finger_down(css(canvas), right.x, right.y, finger: 2)
+  tab.finger_move(css(canvas), right.x, right.y + 30.0, finger: 2)
+  tab.cancel_touch()
+  wait(600ms)
+  expect 620 < standing(tab) < 760
+  press_at(tab, 25.0, 0.0)
+  expect 1240 < standing(tab) < 1520
 }

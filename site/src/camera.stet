@@ -9,12 +9,12 @@ import ./point { Point, point, turned }
 pub const picture_width = 1280.0
 pub const picture_height = 920.0
 
-const picture_middle = point(640.0, 440.0)
-const units_per_pitch = 10.3
+const picture_middle = point(622.0, 432.0)
+const units_per_pitch = 10.05
 const eye_distance = 270.0
 
 // The eye is a little to the left and above, so that an upright relief can be seen to stand out.
-const yaw_degrees = 15.0
+const yaw_degrees = 13.0
 const pitch_degrees = 5.0
 
 // How far the middle of a pin's head is from the face of the board, in pitches.

@@ -1,3 +1,4 @@
+import ./frame { outer_corner }
 import ./holes { Hole, position }
 import ./point { distance }
 
@@ -17,4 +18,18 @@ test "the top of the board comes nearer when it's tilted forward" {
 
 test "a spot above the horizon is beyond the far edge" {
   expect Camera(-60).place_under(point(640.0, -9000.0), 0.0).y < -100.0
+}
+
+test "the whole frame is in the picture at every tilt" {
+  for tilt in -60..=60 {
+    for corner in [
+      outer_corner,
+      -outer_corner,
+      outer_corner.times(point(1.0, -1.0)),
+      outer_corner.times(point(-1.0, 1.0)),
+    ] {
+      spot = Camera(tilt).project(corner, 0.0)
+      expect 0.0 < spot.x < picture_width and 0.0 < spot.y < picture_height
+    }
+  }
 }

@@ -1,26 +1,19 @@
 // The toy that's on the page, and the clock that drives it.
-import ./hand { Stroke }
-import ./mould { Pose }
-import ./point { point }
-import ./things { Thing }
+import ./choice
+import ./point { Point }
 import ./toy { Toy }
 
 const tick_ms = 1000.0 / 60.0
 
-pub var toy = opening_toy()
+pub var toy = Toy(new_seed())
 
-// This counts the ticks in which a pin has moved, which is cheaper to watch than the pins are.
-pub var revision = 0
+pub live standing_count = @toy.board.standing_count()
 
-fn opening_toy() -> Toy {
-  var opening = Toy(u32(Random.below(1_000_000)))
-  opening.perform(Thing.all.map(thing => {
-    place = point(F64(Int(thing)) * 22.0 - 33.0, F64(Int(thing) % 2) * 30.0 - 15.0)
-    Stroke { mould: Frozen.of(thing.mould()), side: :back, pose: Pose { place }, aim: place }
-  }))
+fn new_seed() -> u32 { u32(Random.below(1_000_000)) }
 
-  opening
-}
+pub fn grab(place: Point) { @toy.grab(choice.stroke_at(place)) }
+pub fn drag(place: Point) { @toy.drag(place) }
+pub fn let_go() { @toy.let_go() }
 
 task keep_time {
   run while not @toy.is_at_rest()
@@ -36,7 +29,6 @@ task keep_time {
     while owed_ms >= tick_ms {
       owed_ms -= tick_ms
       @toy.tick()
-      if @toy.moved_count > 0 { @revision += 1 }
     }
   }
 }

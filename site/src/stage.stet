@@ -1,23 +1,32 @@
 // The canvas that shows the board.
 import browser
-import ./camera { picture_height, picture_width }
+import ./board { Pin }
+import ./camera { Camera, picture_height, picture_width }
 import ./forces { Tilt }
+import ./frame_painter
 import ./pin_painter { PinPainter }
 import ./play
+import ./pointer
 
 // All that the picture depends on. It's only painted again when this changes.
-data Scene { revision: Int, tilt: Tilt, pixel_width: Int }
+data Scene { pins: List<Pin>, tilt: Tilt, pixel_width: Int }
 
 var pixel_width = 0
-live scene = Scene { revision: play.revision, tilt: play.toy.tilt, pixel_width: @pixel_width }
+live scene = Scene { pins: play.toy.board.pins, tilt: play.toy.tilt, pixel_width: @pixel_width }
 
 pub view Stage() {
-  <canvas
-    id="board"
-    role="img"
-    aria-label="The pin board"
-    on.mount={await keep_painted(element)}
-  ></canvas>
+  <div class="stage">
+    <canvas
+      id="board"
+      role="img"
+      aria-label="The pin board"
+      on.mount={await keep_painted(element)}
+      on.pointerdown={pointer.down(event)}
+      on.pointermove={pointer.move(event)}
+      on.pointerup={pointer.up(event)}
+      on.pointercancel={pointer.up(event)}
+    ></canvas>
+  </div>
 }
 
 fn measure(canvas: HTMLCanvasElement) {
@@ -36,14 +45,16 @@ fn keep_painted(canvas: HTMLCanvasElement) {
     painter = PinPainter(width / 80)
     while @pixel_width == width {
       painted = @scene
-      paint(pen, painter)
+      paint(pen, painter, painted)
       _ = await Window.next_frame()
       await until @scene != painted
     }
   }
 }
 
-fn paint(pen: CanvasRenderingContext2D, painter: PinPainter) {
+fn paint(pen: CanvasRenderingContext2D, painter: PinPainter, shown: Scene) {
   pen.clear_rect(0, 0, picture_width, picture_height)
-  painter.draw(pen, play.toy.board.pins, play.toy.tilt)
+  frame_painter.draw_behind_pins(pen, Camera(shown.tilt))
+  painter.draw(pen, shown.pins, shown.tilt)
+  frame_painter.draw_before_pins(pen)
 }

@@ -1,0 +1,59 @@
+// Steps and questions that the page's tests share. Places are in pitches from the board's middle.
+import test_tabs { BrowserTab, TestColor, css, open_blank_tab, wait }
+import ./board { Depth }
+import ./camera { Camera, head_height, picture_width }
+import ./forces { Tilt }
+import ./point { Point, point }
+
+pub const canvas = "#board"
+
+// Painting is slow with no GPU, so the tests take few frames. The toy ticks just as often.
+pub fn open_board() -> BrowserTab {
+  tab = open_blank_tab()
+  tab.set_frame_rate(10)
+  tab.visit("/")
+  wait(200ms)
+  tab
+}
+
+// The pixel of the canvas that shows a place.
+pub fn pixel_of(tab: BrowserTab, place: Point, depth: Depth = 0, tilt: Tilt = 0) -> Point {
+  spot = Camera(tilt).project(place, head_height(depth))
+  point(spot.x, spot.y) * (tab.bounding_box(css(canvas)).width / picture_width)
+}
+
+pub fn point_at(tab: BrowserTab, x: F64, y: F64, depth: Depth = 0) {
+  pixel = pixel_of(tab, point(x, y), depth: depth)
+  tab.point_at(css(canvas), pixel.x, pixel.y)
+}
+
+pub fn press_at(tab: BrowserTab, x: F64, y: F64, depth: Depth = 0) {
+  point_at(tab, x, y, depth: depth)
+  tab.pointer_down()
+  tab.pointer_up()
+  wait(600ms)
+}
+
+// The figure that the page gives for how many pins are out.
+pub fn standing(tab: BrowserTab) -> Int {
+  tab.texts(css("#standing strong"))[0].replace(",", "").to_int() else panic("it isn't a number")
+}
+
+// The average color of a patch about a pin wide, where a pin at this place and depth is drawn.
+pub fn color_near(tab: BrowserTab, x: F64, y: F64, depth: Depth, tilt: Tilt = 0) -> TestColor {
+  pixel = pixel_of(tab, point(x, y), depth: depth, tilt: tilt)
+  colors = List.filled_by(16, i => {
+    tab.color_at(css(canvas), pixel.x + F64(i % 4 * 2 - 3), pixel.y + F64(i / 4 * 2 - 3))
+  })
+
+  TestColor {
+    r: colors.sum(color => color.r) / 16,
+    g: colors.sum(color => color.g) / 16,
+    b: colors.sum(color => color.b) / 16,
+  }
+}
+
+// Pins that stand out catch about twice as much light as the flat.
+pub fn looks_raised(tab: BrowserTab, x: F64, y: F64, tilt: Tilt = 0) -> Bool {
+  color_near(tab, x, y, 90, tilt: tilt).g > 110
+}
