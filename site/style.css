@@ -45,6 +45,21 @@ h1 { font-size: 1.7rem; font-weight: 500; letter-spacing: 0; color: #f4ead4 }
   user-select: none;
 }
 
+/* The controls under the board. */
+.stand {
+  grid-area: stand;
+  display: flex;
+  flex-wrap: wrap;
+  align-items: center;
+  justify-content: center;
+  gap: 0.75rem;
+  padding: 0 1.75rem 1.1rem;
+}
+
+.tilt { flex: 0 1 26rem; display: grid; grid-template-columns: auto 1fr; gap: 0.2rem 0.75rem }
+.tilt input { grid-column: span 2; width: 100% }
+.tilt output { text-align: end; color: var(--muted-foreground); font-variant-numeric: tabular-nums }
+
 aside {
   grid-area: aside;
   display: flex;
@@ -116,5 +131,6 @@ aside {
   main > header { padding: 0.75rem 1rem 0.25rem }
   h1 { font-size: 1.4rem }
   .stage { aspect-ratio: 1280 / 920; max-height: 90dvh; width: 100% }
+  .stand { padding: 0 1rem 1rem }
   aside { border-left: 0 }
 }

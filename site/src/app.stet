@@ -2,6 +2,7 @@ import ./drawer { Drawer, Grip }
 import ./holes { hole_count }
 import ./play
 import ./stage { Stage }
+import ./stand { Stand }
 
 view Page() {
   <main class="dark">
@@ -13,6 +14,7 @@ view Page() {
       </p>
     </header>
     <Stage/>
+    <Stand/>
     <aside aria-label="Things to press">
       <Drawer/>
       <Grip/>

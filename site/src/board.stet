@@ -92,6 +92,9 @@ pub fn Board.new(frictions: [Friction]) -> Board {
 
 pub fn Board.standing_count(self) -> Int { @pins.count(pin => pin.depth > 0) }
 
+// How many pins have less friction than this pull. Their neighbors may still hold some of them.
+pub fn Board.loose_count(self, pull: Pull) -> Int { @pins.count(pin => pin.friction < pull.abs()) }
+
 // Puts an object in place of the one that was being pressed. It pushes the pins that are in its
 // way, and they drag their neighbors a little.
 pub fn Board.press(edit self, take solid: Solid) {

@@ -63,6 +63,7 @@ test "a pull that only equals a pin's friction doesn't release it" {
   var board = even_board(500)
   board.slip(500, calm())
   expect board.standing_count() == 0
+  expect (board.loose_count(-500), board.loose_count(-501)) == (0, hole_count)
   board.slip(501, calm())
   expect board.pins.all(pin => pin.depth == 1)
 }

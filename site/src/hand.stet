@@ -6,7 +6,7 @@ import ./point { Point, distance }
 
 // How many steps the object goes in, or comes out, in a tick.
 const push_speed = 11
-const withdraw_speed = 25
+const withdraw_speed = 34
 
 // One use of an object. While it's dragged it rides up by as much as `lift`, so that its wake is
 // lower than its print. `top_speed` is in pitches a tick.
@@ -54,5 +54,5 @@ fn Hand.next_push(self, speed: F64) -> (Phase, Depth) {
   is_printed = @phase == :finishing and speed == 0.0 and @sunk == travel
   if is_printed or @phase == :withdrawing { return (:withdrawing, max(@sunk - withdraw_speed, 0)) }
   wanted = travel - (speed * 160.0).to_int_clamped(0, @stroke.lift)
-  (@phase, wanted.clamp(@sunk - push_speed, @sunk + push_speed))
+  (@phase, wanted.clamp(@sunk - withdraw_speed, @sunk + push_speed))
 }

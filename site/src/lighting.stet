@@ -1,7 +1,7 @@
 // How brightly each pin is lit. A lamp shines low across the board from the top left, so a relief
 // has a bright side, a dim side and a shadow.
 import vectors { vec3 }
-import ./board { Pin }
+import ./board { Jolt, Pin }
 import ./camera { head_height }
 import ./forces { Tilt }
 import ./holes { Hole, hole_count, neighbors, position, row_spacing }
@@ -15,8 +15,8 @@ const glint_direction = vec3(-0.35, -0.28, 0.894)
 // How far the edge of a shadow drops from one pin to the next, in pitches.
 const shadow_slope = 1.15
 
-// A brightness from 0 to 1 for each hole.
-pub fn brightness(pins: [Pin], tilt: Tilt) -> List<F64> {
+// A brightness from 0 to 1 for each hole. A pin that's being jolted flashes.
+pub fn brightness(pins: [Pin], tilt: Tilt, jolts: [Jolt]) -> List<F64> {
   heights = pins.map(pin => head_height(pin.depth))
   smooth = blurred(heights)
   surroundings = blurred(blurred(smooth))
@@ -30,7 +30,7 @@ pub fn brightness(pins: [Pin], tilt: Tilt) -> List<F64> {
     // No two heads are polished quite alike.
     polish = 0.95 + F64(pins[hole].friction % 11) / 100.0
     lit = room + lamp * (lamplight(smooth, hole) + sheen(hole, tilt)) * (0.5 + 0.06 * height)
-    (lit * polish).clamp(0.0, 1.0)
+    (lit * polish + F64(jolts[hole]) / 7000.0).clamp(0.0, 1.0)
   })
 }
 

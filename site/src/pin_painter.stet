@@ -1,7 +1,7 @@
 // Draws the pins, from the furthest to the nearest.
 import browser
 import vectors { vec3 }
-import ./board { Pin }
+import ./board { Jolt, Pin }
 import ./camera { Camera, head_height }
 import ./forces { Tilt }
 import ./holes { Hole, neighbors, position }
@@ -26,9 +26,15 @@ pub fn PinPainter.new(cell_size: Int) -> PinPainter {
   PinPainter { sheet: sheet.transfer_to_image_bitmap(), cell_size }
 }
 
-pub fn PinPainter.draw(self, pen: CanvasRenderingContext2D, pins: [Pin], tilt: Tilt) {
+pub fn PinPainter.draw(
+  self,
+  pen: CanvasRenderingContext2D,
+  pins: [Pin],
+  tilt: Tilt,
+  jolts: [Jolt],
+) {
   camera = Camera(tilt)
-  lit = lighting.brightness(pins, tilt)
+  lit = lighting.brightness(pins, tilt, jolts)
   cell = @cell_size
   for ring in reverse rings(camera, pins) {
     draw_shafts(pen, camera, ring.filter(hole => shows_shaft(pins, hole)), pins)

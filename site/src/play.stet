@@ -1,6 +1,8 @@
 // The toy that's on the page, and the clock that drives it.
 import ./choice
-import ./point { Point }
+import ./forces { max_tilt, pull_at }
+import ./frame { outer_corner }
+import ./point { Point, point }
 import ./toy { Toy }
 
 const tick_ms = 1000.0 / 60.0
@@ -8,12 +10,18 @@ const tick_ms = 1000.0 / 60.0
 pub var toy = Toy(new_seed())
 
 pub live standing_count = @toy.board.standing_count()
+pub live loose_count = @toy.board.loose_count(pull_at(@toy.wanted_tilt))
 
 fn new_seed() -> u32 { u32(Random.below(1_000_000)) }
 
 pub fn grab(place: Point) { @toy.grab(choice.stroke_at(place)) }
 pub fn drag(place: Point) { @toy.drag(place) }
 pub fn let_go() { @toy.let_go() }
+pub fn lean(degrees: Int) { @toy.lean(degrees.clamp(-max_tilt, max_tilt)) }
+pub fn tap(place: Point) { @toy.tap(place, new_seed()) }
+
+// Taps the top of the frame, at a different place each time.
+pub fn tap_top() { tap(point(F64(Random.below(81) - 40), -outer_corner.y)) }
 
 task keep_time {
   run while not @toy.is_at_rest()

@@ -2,12 +2,25 @@
 import ./board { travel }
 import ./camera { Camera, head_height, picture_width }
 import ./choice
-import ./frame { inner_corner, is_within, kept_in_frame }
+import ./forces { Tilt }
+import ./frame { inner_corner, is_within, kept_in_frame, outer_corner }
 import ./play
 import ./point { Point, point }
 
-// The id of the pointer that's pressing an object.
+const right_button = 2
+
+// A press on the frame is a tap, unless it goes further than this many pixels up or down.
+const tap_slack = 5.0
+
+// How far the board would tilt for a drag from the top of the picture to the bottom.
+const degrees_per_height = 200.0
+
+// A pointer that's holding the frame.
+data Tilter { id: Int, from_y: F64, from_tilt: Tilt, has_dragged: Bool = false }
+
+// One pointer can press an object while another tilts the board.
 var presser: Int? = none
+var tilter: Tilter? = none
 
 fn spot_of(event: PointerEvent) -> Point { point(event.x, event.y) * (picture_width / event.width) }
 
@@ -17,23 +30,59 @@ fn place_of(event: PointerEvent) -> Point {
   Camera(play.toy.tilt).place_under(spot_of(event), height)
 }
 
+fn place_on_frame(event: PointerEvent) -> Point {
+  Camera(play.toy.tilt).place_under(spot_of(event), 0.0)
+}
+
+fn is_over_pins(event: PointerEvent) -> Bool {
+  is_within(place_of(event), inner_corner) or is_within(place_on_frame(event), inner_corner)
+}
+
 pub fn down(event: PointerEvent) {
-  if event.button != 0 or @presser is not none { return }
-  if is_within(place_of(event), inner_corner) {
+  if event.button == right_button { tap_if_on_board(event) }
+  if event.button != 0 { return }
+  if not is_over_pins(event) {
+    if @tilter is none {
+      @tilter = Tilter { id: event.id, from_y: event.y, from_tilt: play.toy.wanted_tilt }
+    }
+  } else if @presser is none {
     @presser = event.id
-    play.grab(place_of(event))
+    play.grab(kept_in_frame(place_of(event)))
   }
 }
 
 pub fn move(event: PointerEvent) {
   if @presser == event.id { play.drag(kept_in_frame(place_of(event))) }
+  if @tilter is some(held) and held.id == event.id {
+    way = event.y - held.from_y
+    if held.has_dragged or way.abs() > tap_slack {
+      @tilter = Tilter { ..held, has_dragged: true }
+      play.lean(
+        held.from_tilt + (way / event.height * degrees_per_height).to_int_clamped(-180, 180)
+      )
+    }
+  }
 }
 
 pub fn up(event: PointerEvent) {
-  if @presser == event.id { release() }
+  if @tilter is some(held) and held.id == event.id and not held.has_dragged {
+    tap_if_on_board(event)
+  }
+
+  cancel(event)
 }
 
-fn release() {
+pub fn cancel(event: PointerEvent) {
+  if @tilter?.id == event.id { @tilter = none }
+  if @presser == event.id { let_go() }
+}
+
+fn tap_if_on_board(event: PointerEvent) {
+  place = place_on_frame(event)
+  if is_within(place, outer_corner) { play.tap(place) }
+}
+
+fn let_go() {
   @presser = none
   play.let_go()
 }
@@ -42,6 +91,7 @@ fn release() {
 task release_on_blur {
   loop {
     await Window.wait_for(["blur"])
-    release()
+    @tilter = none
+    let_go()
   }
 }

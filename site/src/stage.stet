@@ -2,17 +2,23 @@
 import browser
 import ./board { Pin }
 import ./camera { Camera, picture_height, picture_width }
-import ./forces { Tilt }
+import ./forces { Tap, Tilt, jolts }
 import ./frame_painter
 import ./pin_painter { PinPainter }
 import ./play
 import ./pointer
 
 // All that the picture depends on. It's only painted again when this changes.
-data Scene { pins: List<Pin>, tilt: Tilt, pixel_width: Int }
+data Scene { pins: List<Pin>, tilt: Tilt, taps: List<Tap>, pixel_width: Int }
 
 var pixel_width = 0
-live scene = Scene { pins: play.toy.board.pins, tilt: play.toy.tilt, pixel_width: @pixel_width }
+
+live scene = Scene {
+  pins: play.toy.board.pins,
+  tilt: play.toy.tilt,
+  taps: play.toy.taps,
+  pixel_width: @pixel_width,
+}
 
 pub view Stage() {
   <div class="stage">
@@ -24,7 +30,8 @@ pub view Stage() {
       on.pointerdown={pointer.down(event)}
       on.pointermove={pointer.move(event)}
       on.pointerup={pointer.up(event)}
-      on.pointercancel={pointer.up(event)}
+      on.pointercancel={pointer.cancel(event)}
+      on.contextmenu.prevent={}
     ></canvas>
   </div>
 }
@@ -55,6 +62,6 @@ fn keep_painted(canvas: HTMLCanvasElement) {
 fn paint(pen: CanvasRenderingContext2D, painter: PinPainter, shown: Scene) {
   pen.clear_rect(0, 0, picture_width, picture_height)
   frame_painter.draw_behind_pins(pen, Camera(shown.tilt))
-  painter.draw(pen, shown.pins, shown.tilt)
+  painter.draw(pen, shown.pins, shown.tilt, jolts(shown.taps))
   frame_painter.draw_before_pins(pen)
 }
