@@ -11,7 +11,7 @@ pub data Mould { width: Size, height: Size, heights: List<F64>, span: F64 }
 // Where a mould is held. Its size is a multiple of the natural one, and it's turned clockwise.
 pub data Pose { place: Point = point(0.0, 0.0), size: F64 = 1.0, degrees: F64 = 0.0 }
 
-const cast_width = 112
+const cast_width = 100
 
 // Samples a shape that's defined from -1 to 1, both across and down.
 pub fn Mould.cast(span: F64, shape: fn(Point) -> F64) -> Mould {
