@@ -99,16 +99,20 @@ fn trace_rectangle(pen: CanvasRenderingContext2D, camera: Camera, corner: Point)
   trace_outline(pen, corners(corner).map(place => camera.project(place, 0.0)))
 }
 
-// The face covers whichever of the four edges are turned away.
+// Draws those of the top, right, bottom and left edges that face the eye.
 fn draw_edges(pen: CanvasRenderingContext2D, camera: Camera) {
   outline = corners(outer_corner)
-  for (i, color) in [(1, "#24150b"), (2, "#2b190d"), (3, "#4a2c17"), (0, "#7d5230")] {
+  for i, color in ["#94623a", "#24150b", "#35200f", "#4a2c17"] {
     (from, to) = (outline[i], outline[(i + 1) % 4])
     middle = (from + to) / 2.0
     if (camera.eye().xy() - middle).dot(middle) <= 0.0 { continue }
     ends = [(from, 0.0), (to, 0.0), (to, -thickness), (from, -thickness)]
-    trace_outline(pen, ends.map(((place, height)) => camera.project(place, height)))
-    pen.fill_style = color
+    spots = ends.map(((place, height)) => camera.project(place, height))
+    wood = pen.create_linear_gradient(spots[0].x, spots[0].y, spots[2].x, spots[2].y)
+    wood.add_color_stop(0, color)
+    wood.add_color_stop(1, "#402614")
+    trace_outline(pen, spots)
+    pen.fill_style = wood
     pen.fill()
   }
 }

@@ -13,7 +13,10 @@ const toward_lamp = vec3(-0.62, -0.5, 0.6)
 const glint_direction = vec3(-0.35, -0.28, 0.894)
 
 // How far the edge of a shadow drops from one pin to the next, in pitches.
-const shadow_slope = 1.15
+const shadow_slope = 0.8
+
+// Slopes are lit as if they were this much steeper, so that fine detail shows.
+const steepening = 2.4
 
 // A brightness from 0 to 1 for each hole. A pin that's being jolted flashes.
 pub fn brightness(pins: [Pin], tilt: Tilt, jolts: [Jolt]) -> List<F64> {
@@ -23,14 +26,16 @@ pub fn brightness(pins: [Pin], tilt: Tilt, jolts: [Jolt]) -> List<F64> {
   shadows = shadow_heights(heights)
   List.filled_by(hole_count, hole => {
     height = heights[hole]
-    lamp = 1.0 - ease(shadows[hole] - height, 0.0, 1.6)
-    openness = (1.0 + 0.3 * (height - surroundings[hole])).clamp(0.35, 1.15)
-    room = (0.13 + 0.045 * height) * openness
+    lamp = (1.0 - ease(shadows[hole] - height, -0.2, 1.4))
+      * (lamplight(smooth, hole) + sheen(hole, tilt))
+
+    // A pin in a hollow gets less light than one on a ridge.
+    openness = (1.0 + 0.55 * (height - surroundings[hole])).clamp(0.5, 1.15)
 
     // No two heads are polished quite alike.
     polish = 0.95 + F64(pins[hole].friction % 11) / 100.0
-    lit = room + lamp * (lamplight(smooth, hole) + sheen(hole, tilt)) * (0.5 + 0.06 * height)
-    (lit * polish + F64(jolts[hole]) / 7000.0).clamp(0.0, 1.0)
+    lit = (0.09 + 0.03 * height + lamp * (0.42 + 0.085 * height)) * openness * polish
+    (lit + F64(jolts[hole]) / 7000.0).clamp(0.0, 1.0)
   })
 }
 
@@ -62,8 +67,8 @@ fn lamplight(heights: [F64], hole: Hole) -> F64 {
   around = neighbors(hole)
   across = (heights[around[1]] - heights[around[0]]) / 2.0
   rise = heights[around[4]] + heights[around[5]] - heights[around[2]] - heights[around[3]]
-  facing = vec3(-across, -rise / (4.0 * row_spacing), 1.0).normalize_or_zero()
-  0.5 * max(facing.dot(toward_lamp), 0.0) + 0.3 * max(facing.dot(glint_direction), 0.0).powi(14)
+  facing = vec3(-across, -rise / (4.0 * row_spacing), 1.0 / steepening).normalize_or_zero()
+  0.68 * max(facing.dot(toward_lamp), 0.0) + 0.3 * max(facing.dot(glint_direction), 0.0).powi(20)
 }
 
 // A window's reflection lies across the heads in a broad band, and slides as the board tilts.

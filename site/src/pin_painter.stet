@@ -10,7 +10,7 @@ import ./metal { head_fill, level_count }
 import ./point { distance }
 
 // In pitches.
-const head_width = 0.98
+const head_width = 1.02
 const shaft_width = 0.42
 
 pub type PinPainter { sheet: ImageBitmap, cell_size: Int }
