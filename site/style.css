@@ -109,6 +109,9 @@ aside {
   box-shadow: inset 0 0 0 2px var(--brass);
 }
 
+.letters { display: flex; flex-direction: row; gap: 0.5rem }
+.letters input { flex: 1; min-width: 0 }
+
 .settings {
   display: grid;
   grid-template-columns: auto minmax(0, 1fr) 2.8rem;

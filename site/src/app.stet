@@ -1,4 +1,4 @@
-import ./drawer { Drawer, Grip }
+import ./drawer { Drawer, Grip, Letters }
 import ./holes { hole_count }
 import ./play
 import ./stage { Stage }
@@ -17,6 +17,7 @@ view Page() {
     <Stand/>
     <aside aria-label="Things to press">
       <Drawer/>
+      <Letters/>
       <Grip/>
     </aside>
   </main>

@@ -1,24 +1,38 @@
 // What the player has taken from the drawer, and how they're holding it.
-import ./board { Side }
+import ./board { Depth, Side }
 import ./hand { Stroke }
+import ./lettering
 import ./mould { Mould, Pose }
 import ./point { Point }
 import ./things { Thing }
 
+const first_text = "NEIGH"
+
+pub type Item = thing(Thing) | letters
 pub type Percent = Int where 50 <= it <= 200
 pub type Turn = Int where -180 <= it <= 180
 
-pub var thing = Thing.hoof
+pub var item = Item.thing(:hoof)
 pub var side = Side.back
 pub var size: Percent = 100
 pub var turn: Turn = 0
+pub var text: Text = first_text
+pub var letters = cast_letters(first_text)
 
 // Casting a mould takes a while, so each is cast just once.
 live moulds = Thing.all.map(it => Frozen.of(it.mould()))
 
 pub fn mould_of(wanted: Thing) -> Frozen<Mould> { @moulds[Int(wanted)] }
 
-pub fn choose(wanted: Thing) { @thing = wanted }
+fn cast_letters(typed: Str) -> Frozen<Mould>? { Frozen.of(try lettering.mould_of(typed)) }
+
+pub fn type_letters(typed: Str) {
+  @text = typed
+  @letters = cast_letters(typed)
+  @item = :letters
+}
+
+pub fn choose(wanted: Item) { @item = wanted }
 pub fn press_from(wanted: Side) { @side = wanted }
 pub fn resize(percent: Int) { @size = percent.clamp(50, 200) }
 
@@ -27,8 +41,13 @@ pub fn turn_to(degrees: Int) {
   @turn = if -180 <= degrees <= 180 { degrees } else { (degrees + 180).floor_mod(360) - 180 }
 }
 
-// A press of the chosen thing at this place.
-pub fn stroke_at(place: Point) -> Stroke {
+// A press of what's chosen at this place. It's none if that's the letters, and there aren't any.
+pub fn stroke_at(place: Point) -> Stroke? {
+  (mould, lift) = match @item {
+    :thing(thing) => (mould_of(thing), thing.lift)
+    :letters => (try @letters, Depth(50))
+  }
+
   pose = Pose { place, size: F64(@size) / 100.0, degrees: F64(@turn) }
-  Stroke { mould: mould_of(@thing), side: @side, pose, aim: place, lift: @thing.lift }
+  Stroke { mould, side: @side, pose, aim: place, lift }
 }

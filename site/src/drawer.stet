@@ -1,24 +1,26 @@
 // The drawer of things to press, and the controls for how to hold them.
 import browser
 import ./board { Side }
-import ./choice
+import ./choice { Item }
 import ./mould { Mould }
+import ./play
 import ./things { Thing }
 import ./thumbnail
 
 pub view Drawer() {
   <div class="drawer" role="group" aria-label="The drawer">
     for thing in Thing.all {
-      <button class="plain" aria-pressed={thing == choice.thing} on.click={choice.choose(thing)}>
-        <Thumbnail mould={choice.mould_of(thing)}/>
-        {thing.label}
-      </button>
+      <Compartment item={:thing(thing)} label={thing.label} mould={choice.mould_of(thing)}/>
     }
+    <Compartment key={choice.text} item={:letters} label="Letters" mould={choice.letters}/>
   </div>
 }
 
-view Thumbnail(mould: Frozen<Mould>) {
-  <canvas aria-hidden="true" on.mount={paint(element, mould.value)}></canvas>
+view Compartment(item: Item, label: Str, mould: Frozen<Mould>?) {
+  <button class="plain" aria-pressed={item == choice.item} on.click={choice.choose(item)}>
+    <canvas aria-hidden="true" on.mount={if mould is some(shape) { paint(element, shape.value) }}></canvas>
+    {label}
+  </button>
 }
 
 fn paint(canvas: HTMLCanvasElement, mould: Mould) {
@@ -27,6 +29,20 @@ fn paint(canvas: HTMLCanvasElement, mould: Mould) {
   pen = canvas.get_context("2d") else return
   pixels = Uint8ClampedArray(thumbnail.pixels(mould))
   pen.put_image_data(ImageData(pixels, mould.width, mould.height), 0, 0)
+}
+
+pub view Letters() {
+  <form class="letters" on.submit={play.press_letters()}>
+    <input
+      aria-label="Letters to press"
+      placeholder="Type something to press"
+      maxlength="20"
+      autocomplete="off"
+      value={choice.text}
+      on.input={choice.type_letters(value)}
+    />
+    <button disabled={choice.letters is none}>"Press letters"</button>
+  </form>
 }
 
 pub view Grip() {

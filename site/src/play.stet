@@ -14,7 +14,16 @@ pub live loose_count = @toy.board.loose_count(pull_at(@toy.wanted_tilt))
 
 fn new_seed() -> u32 { u32(Random.below(1_000_000)) }
 
-pub fn grab(place: Point) { @toy.grab(choice.stroke_at(place)) }
+pub fn grab(place: Point) {
+  if choice.stroke_at(place) is some(stroke) { @toy.grab(stroke) }
+}
+
+pub fn press_letters() {
+  choice.choose(:letters)
+  grab(point(0.0, 0.0))
+  let_go()
+}
+
 pub fn drag(place: Point) { @toy.drag(place) }
 pub fn let_go() { @toy.let_go() }
 pub fn lean(degrees: Int) { @toy.lean(degrees.clamp(-max_tilt, max_tilt)) }

@@ -1,0 +1,52 @@
+// Turns typed text into a mould. The browser inks the letters, and the rest happens here.
+import ./mould { Mould }
+import ./sculpt { rounded }
+
+// The letters are inked at this font size, in cells.
+pub const font_size = 56
+
+// The most room that text takes on the board at its natural size, in pitches.
+const widest = 88.0
+const tallest = 52.0
+
+// This keeps a single letter or a period from being blown up to fill the board.
+const largest_cell = 0.8
+
+// Text that's too long to read on one line is broken at the space that's nearest its middle.
+pub fn lines_of(text: Str) -> List<Text> {
+  words = text.words().list()
+  whole = words.join(" ")
+  if words.size < 2 or whole.char_count() <= 6 { return [whole] }
+  breaks = List.filled_by(words.size - 1, i => [words[..i + 1].join(" "), words[i + 1..].join(" ")])
+  best = breaks.min_by(lines => max(lines[0].char_count(), lines[1].char_count()))
+    else panic("two words have a break between them")
+  [best[0], best[1]]
+}
+
+// Raises the inked cells, and rounds their edges. It's none if there's no ink.
+pub fn emboss(inked: [Bool], width: Size, height: Size) -> Mould? {
+  require inked.size == width * height
+
+  if not inked.has(true) { return none }
+  heights = distances_inside(inked, width, height).map(inside => rounded(inside, 2.5))
+  span = F64(width) * min(largest_cell, min(widest / F64(width), tallest / F64(height)))
+  Mould { width, height, heights, span }
+}
+
+// Roughly how far each cell is from the nearest that has no ink. One pass carries the distances
+// down and to the right, and a second carries them back.
+fn distances_inside(inked: [Bool], width: Size, height: Size) -> List<F64> {
+  var distances = inked.map(has_ink => if has_ink { F64(width + height) } else { 0.0 })
+  for back in [-1, 1] {
+    for step in 0..inked.size {
+      cell = if back < 0 { step } else { inked.size - 1 - step }
+      for (across, down, way) in [(back, 0, 1.0), (-1, back, 1.4), (0, back, 1.0), (1, back, 1.4)] {
+        (x, y) = (cell % width + across, cell / width + down)
+        other = if 0 <= x < width and 0 <= y < height { distances[y * width + x] } else { 0.0 }
+        distances[cell] = min(distances[cell], other + way)
+      }
+    }
+  }
+
+  distances
+}

@@ -1,0 +1,24 @@
+test "long text is broken in two, as evenly as its words allow" {
+  expect lines_of("  GO   ON ") == ["GO ON"]
+  expect lines_of("GIDDYUP!") == ["GIDDYUP!"]
+  expect lines_of("HOLD YOUR HORSES") == ["HOLD YOUR", "HORSES"]
+  expect lines_of("ÉÉÉÉ A BBBBB") == ["ÉÉÉÉ A", "BBBBB"]
+  expect lines_of("   ") == [""]
+}
+
+test "ink rises from its edge to its middle, evenly on every side" {
+  block = List.filled_by(81, cell => 1 <= cell % 9 <= 7 and 1 <= cell / 9 <= 7)
+  mould = emboss(block, 9, 9) else panic("the block has ink")
+  expected = [0.0, 0.8, 0.98, 1.0, 1.0, 1.0, 0.98, 0.8, 0.0]
+  for i, height in expected {
+    expect mould.cell(i, 4).is_near(height, 0.001) and mould.cell(4, i).is_near(height, 0.001)
+  }
+}
+
+test "wide text and tall text are shrunk to fit the board, and a small mark stays small" {
+  expect emboss(List.filled(512, true), 256, 2)?.span == 88.0
+  expect emboss(List.filled(1024, true), 8, 128)?.span == 3.25
+  expect emboss(List.filled(100, true), 10, 10)?.span == 8.0
+}
+
+test "no ink makes no mould" { expect emboss(List.filled(4, false), 2, 2) is none }

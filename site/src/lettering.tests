@@ -1,0 +1,36 @@
+import test_tabs { css, wait }
+import ./helpers { looks_raised, open_board, press_at, standing }
+
+with test_tabs
+
+test "typed letters are pressed in the middle, and read the right way round" {
+  tab = open_board()
+  tab.type("Letters to press", "L")
+  tab.press("enter")
+  wait(600ms)
+  expect tab.attribute("Letters", "aria-pressed") == "true"
+  expect looks_raised(tab, -8.0, -10.0) and looks_raised(tab, 8.0, 13.5)
+  expect not looks_raised(tab, 8.0, -10.0)
+}
+
+test "the letters can be pressed anywhere, like any other thing" {
+  tab = open_board()
+  tab.type("Letters to press", "I")
+  tab.click("Paw")
+  tab.click("Letters")
+  press_at(tab, 30.0, 0.0)
+  expect looks_raised(tab, 30.0, 10.0) and looks_raised(tab, 30.0, -10.0)
+  expect not looks_raised(tab, 0.0, 0.0)
+}
+
+test "text with nothing to see presses nothing" {
+  tab = open_board()
+  expect tab.is_enabled("Press letters")
+  for text in ["", "   ", "\u{200b}"] {
+    tab.type("Letters to press", text)
+    expect tab.is_disabled("Press letters")
+  }
+
+  press_at(tab, 0.0, 0.0)
+  expect standing(tab) == 0
+}
