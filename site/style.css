@@ -112,6 +112,9 @@ aside {
 .letters { display: flex; flex-direction: row; gap: 0.5rem }
 .letters input { flex: 1; min-width: 0 }
 
+.buttons { display: flex; gap: 0.5rem }
+.buttons button { flex: 1 1 auto; padding-inline: 0.5rem; white-space: nowrap }
+
 .settings {
   display: grid;
   grid-template-columns: auto minmax(0, 1fr) 2.8rem;

@@ -1,8 +1,46 @@
-import test_tabs { css, wait }
-import ./helpers { canvas, looks_raised, open_board, pixel_of, point_at, press_at, standing }
+import test_tabs { css, open_blank_tab, wait }
+import ./helpers {
+  canvas, looks_raised, open_board, open_page, pixel_of, point_at, press_at, standing,
+}
 import ./point { point }
 
 with test_tabs
+
+test "a horse walks over the board when the page opens" {
+  tab = open_page()
+  expect standing(tab) < 1000
+  wait(1500ms)
+
+  // Five prints at 84% of the natural size have about 520 pins each.
+  expect 2400 < standing(tab) < 2800
+}
+
+test "the hoofprints are there from the start for someone who asks for less motion" {
+  tab = open_blank_tab()
+  tab.set_reduced_motion(true)
+  tab.visit("/")
+  expect 2400 < standing(tab) < 2800
+}
+
+test "a horse can be sent over the front of a board that's been rolled out" {
+  tab = open_board()
+  tab.click("Roll all out")
+  wait(1s)
+  expect tab.texts(css("#standing")) == ["7,200 of 7,200 pins out"]
+  tab.click("In front")
+  tab.click("Send a horse")
+  wait(1500ms)
+  expect 6000 < standing(tab) < 7000
+}
+
+test "a press in the middle of a roll comes after the roll" {
+  tab = open_page()
+  wait(300ms)
+  tab.click("Roll flat")
+  press_at(tab, 20.0, 0.0)
+  wait(1s)
+  expect 620 < standing(tab) < 760
+}
 
 test "a click presses a hoof where the pointer is" {
   tab = open_board()

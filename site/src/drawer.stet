@@ -18,7 +18,10 @@ pub view Drawer() {
 
 view Compartment(item: Item, label: Str, mould: Frozen<Mould>?) {
   <button class="plain" aria-pressed={item == choice.item} on.click={choice.choose(item)}>
-    <canvas aria-hidden="true" on.mount={if mould is some(shape) { paint(element, shape.value) }}></canvas>
+    <canvas
+      aria-hidden="true"
+      on.mount={if mould is some(shape) { paint(element, shape.value) }}
+    ></canvas>
     {label}
   </button>
 }
@@ -43,6 +46,14 @@ pub view Letters() {
     />
     <button disabled={choice.letters is none}>"Press letters"</button>
   </form>
+}
+
+pub view Routines() {
+  <div class="buttons">
+    <button on.click={play.roll_from(:front)}>"Roll flat"</button>
+    <button on.click={play.roll_from(:back)}>"Roll all out"</button>
+    <button on.click={play.trot()}>"Send a horse"</button>
+  </div>
 }
 
 pub view Grip() {

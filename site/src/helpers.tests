@@ -8,11 +8,18 @@ import ./point { Point, point }
 pub const canvas = "#board"
 
 // Painting is slow with no GPU, so the tests take few frames. The toy ticks just as often.
-pub fn open_board() -> BrowserTab {
+pub fn open_page() -> BrowserTab {
   tab = open_blank_tab()
   tab.set_frame_rate(10)
   tab.visit("/")
-  wait(200ms)
+  tab
+}
+
+// Opens the page, and rolls away the hoofprints that it starts with.
+pub fn open_board() -> BrowserTab {
+  tab = open_page()
+  tab.click("Roll flat")
+  wait(1s)
   tab
 }
 

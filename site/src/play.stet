@@ -1,18 +1,39 @@
 // The toy that's on the page, and the clock that drives it.
-import ./choice
+import ./board { Side }
+import ./choice { mould_of }
 import ./forces { max_tilt, pull_at }
 import ./frame { outer_corner }
 import ./point { Point, point }
+import ./routines
 import ./toy { Toy }
 
 const tick_ms = 1000.0 / 60.0
 
-pub var toy = Toy(new_seed())
+pub var toy = opening_toy()
 
 pub live standing_count = @toy.board.standing_count()
 pub live loose_count = @toy.board.loose_count(pull_at(@toy.wanted_tilt))
 
 fn new_seed() -> u32 { u32(Random.below(1_000_000)) }
+
+// The page opens on a horse that walks over the board.
+fn opening_toy() -> Toy {
+  var opening = Toy(new_seed())
+  opening.perform(routines.trot(mould_of(:hoof), 69.0, :back))
+  if Window.matches_media("(prefers-reduced-motion: reduce)") {
+    while not opening.is_at_rest() { opening.tick() }
+  }
+
+  opening
+}
+
+pub fn roll_from(side: Side) { @toy.perform(routines.roll(mould_of(:rolling_pin), side)) }
+
+// The horse goes left or right, and a little up or down.
+pub fn trot() {
+  heading = F64(60 + Random.below(61) + 180 * Random.below(2))
+  @toy.perform(routines.trot(mould_of(:hoof), heading, choice.side))
+}
 
 pub fn grab(place: Point) {
   if choice.stroke_at(place) is some(stroke) { @toy.grab(stroke) }

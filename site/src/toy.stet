@@ -49,6 +49,7 @@ pub fn Toy.let_go(edit self) {
 pub fn Toy.perform(edit self, take strokes: List<Stroke>) {
   @hurry()
   @queue = strokes
+  @start_next_stroke()
 }
 
 pub fn Toy.lean(edit self, tilt: Tilt) { @wanted_tilt = tilt }
@@ -64,17 +65,20 @@ pub fn Toy.tick(edit self) {
   }
 
   before = @board.pins.map(pin => pin.depth)
-  if @hand is none and not @queue.is_empty() {
-    stroke = @queue.remove(0)
-    @move_to(Hand { stroke, phase: :finishing })
-  }
-
+  @start_next_stroke()
   @move_hand()
   @tilt = next_tilt(@tilt, @wanted_tilt)
   @board.slip(pull_at(@tilt), forces.jolts(@taps))
   for edit tap in @taps { tap.age += 1 }
   @taps.retain(tap => not tap.is_spent())
   @moved_count = @board.pins.count(pin => pin.depth != before[pin.hole])
+}
+
+fn Toy.start_next_stroke(edit self) {
+  if @hand is none and not @queue.is_empty() {
+    stroke = @queue.remove(0)
+    @move_to(Hand { stroke, phase: :finishing })
+  }
 }
 
 // Completes the stroke that's under way at once, and drops any that were waiting.
