@@ -43,7 +43,10 @@ h1 { font-size: 1.7rem; font-weight: 500; letter-spacing: 0; color: #f4ead4 }
   aspect-ratio: 1280 / 920;
   touch-action: none;
   user-select: none;
+  cursor: crosshair;
 }
+
+#board.on-frame { cursor: grab }
 
 /* The controls under the board. */
 .stand {
@@ -117,7 +120,7 @@ aside {
 
 .settings {
   display: grid;
-  grid-template-columns: auto minmax(0, 1fr) 2.8rem;
+  grid-template-columns: 4.6rem minmax(0, 1fr) 2.8rem;
   align-items: center;
   gap: 0.6rem 0.75rem;
 }

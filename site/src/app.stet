@@ -1,4 +1,4 @@
-import ./drawer { Drawer, Grip, Letters, Routines }
+import ./drawer { Drawer, Grip, Letters, Look, Routines }
 import ./holes { hole_count }
 import ./play
 import ./stage { Stage }
@@ -19,6 +19,7 @@ view Page() {
       <Drawer/>
       <Letters/>
       <Grip/>
+      <Look/>
       <Routines/>
     </aside>
   </main>

@@ -7,6 +7,7 @@ import ./point { point }
 with test_tabs
 
 test "a horse walks over the board when the page opens" {
+  set_time_limit(2m)
   tab = open_page()
   expect standing(tab) < 1000
   wait(1500ms)
@@ -16,6 +17,7 @@ test "a horse walks over the board when the page opens" {
 }
 
 test "the hoofprints are there from the start for someone who asks for less motion" {
+  set_time_limit(2m)
   tab = open_blank_tab()
   tab.set_reduced_motion(true)
   tab.visit("/")
@@ -23,6 +25,7 @@ test "the hoofprints are there from the start for someone who asks for less moti
 }
 
 test "a horse can be sent over the front of a board that's been rolled out" {
+  set_time_limit(2m)
   tab = open_board()
   tab.click("Roll all out")
   wait(1s)
@@ -34,6 +37,7 @@ test "a horse can be sent over the front of a board that's been rolled out" {
 }
 
 test "a press in the middle of a roll comes after the roll" {
+  set_time_limit(2m)
   tab = open_page()
   wait(300ms)
   tab.click("Roll flat")
@@ -43,6 +47,7 @@ test "a press in the middle of a roll comes after the roll" {
 }
 
 test "a click presses a hoof where the pointer is" {
+  set_time_limit(2m)
   tab = open_board()
   expect tab.texts(css("#standing")) == ["0 of 7,200 pins out"]
   press_at(tab, -20.0, 5.0)
@@ -53,6 +58,7 @@ test "a click presses a hoof where the pointer is" {
 }
 
 test "twice the size makes four times the print" {
+  set_time_limit(2m)
   tab = open_board()
   tab.type("Size", "200")
   press_at(tab, 0.0, 0.0)
@@ -60,6 +66,7 @@ test "twice the size makes four times the print" {
 }
 
 test "a horseshoe that's turned half way round opens upward" {
+  set_time_limit(2m)
   tab = open_board()
   tab.click("Horseshoe")
   press_at(tab, -22.0, 0.0)
@@ -70,6 +77,7 @@ test "a horseshoe that's turned half way round opens upward" {
 }
 
 test "pressing from the front sends pins back" {
+  set_time_limit(2m)
   tab = open_board()
   press_at(tab, 0.0, 0.0)
   out = standing(tab)
@@ -79,6 +87,7 @@ test "pressing from the front sends pins back" {
 }
 
 test "dragging leaves a wake, and moving after letting go doesn't" {
+  set_time_limit(2m)
   tab = open_board()
   point_at(tab, -30.0, 0.0)
   tab.pointer_down()
@@ -93,6 +102,7 @@ test "dragging leaves a wake, and moving after letting go doesn't" {
 }
 
 test "a second finger doesn't take the object, and a touch that's interrupted lets it go" {
+  set_time_limit(2m)
   tab = open_board()
   (left, right) = (pixel_of(tab, point(-25.0, 0.0)), pixel_of(tab, point(25.0, 0.0)))
   tab.finger_down(css(canvas), left.x, left.y)

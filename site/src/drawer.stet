@@ -2,8 +2,10 @@
 import browser
 import ./board { Side }
 import ./choice { Item }
+import ./finish { Finish }
 import ./mould { Mould }
 import ./play
+import ./stage
 import ./things { Thing }
 import ./thumbnail
 
@@ -53,6 +55,19 @@ pub view Routines() {
     <button on.click={play.roll_from(:front)}>"Roll flat"</button>
     <button on.click={play.roll_from(:back)}>"Roll all out"</button>
     <button on.click={play.trot()}>"Send a horse"</button>
+  </div>
+}
+
+pub view Look() {
+  <div class="settings">
+    <span id="finish-label">"Pins"</span>
+    <div class="segmented" role="group" aria-labelledby="finish-label">
+      for finish in Finish.all {
+        <button aria-pressed={finish == stage.finish} on.click={stage.use_finish(finish)}>
+          {finish.label}
+        </button>
+      }
+    </div>
   </div>
 }
 

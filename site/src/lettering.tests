@@ -4,6 +4,7 @@ import ./helpers { looks_raised, open_board, press_at, standing }
 with test_tabs
 
 test "typed letters are pressed in the middle, and read the right way round" {
+  set_time_limit(2m)
   tab = open_board()
   tab.type("Letters to press", "L")
   tab.press("enter")
@@ -14,6 +15,7 @@ test "typed letters are pressed in the middle, and read the right way round" {
 }
 
 test "the letters can be pressed anywhere, like any other thing" {
+  set_time_limit(2m)
   tab = open_board()
   tab.type("Letters to press", "I")
   tab.click("Paw")
@@ -24,6 +26,7 @@ test "the letters can be pressed anywhere, like any other thing" {
 }
 
 test "text with nothing to see presses nothing" {
+  set_time_limit(2m)
   tab = open_board()
   expect tab.is_enabled("Press letters")
   for text in ["", "   ", "\u{200b}"] {

@@ -1,18 +1,33 @@
 // The toy that's on the page, and the clock that drives it.
-import ./board { Side }
+import ./board { Depth, Side, travel }
 import ./choice { mould_of }
 import ./forces { max_tilt, pull_at }
 import ./frame { outer_corner }
 import ./point { Point, point }
 import ./routines
+import ./scene { Scene }
 import ./toy { Toy }
 
 const tick_ms = 1000.0 / 60.0
 
 pub var toy = opening_toy()
 
+// Where the next press would go.
+pub var cursor: Point? = none
+
+pub live scene = Scene { pins: @toy.board.pins, tilt: @toy.tilt, taps: @toy.taps, marks: marks() }
 pub live standing_count = @toy.board.standing_count()
 pub live loose_count = @toy.board.loose_count(pull_at(@toy.wanted_tilt))
+
+// An object that's pressed from behind needs no marks, since its relief shows where it is.
+fn marks() -> List<Depth>? {
+  if @toy.hand is not none {
+    return if @toy.board.pressed.side == :front { @toy.board.pressed.reach } else { none }
+  }
+
+  stroke = try choice.stroke_at(try @cursor)
+  stroke.mould.reach(stroke.pose, travel)
+}
 
 fn new_seed() -> u32 { u32(Random.below(1_000_000)) }
 
@@ -35,7 +50,10 @@ pub fn trot() {
   @toy.perform(routines.trot(mould_of(:hoof), heading, choice.side))
 }
 
+pub fn hover(place: Point?) { @cursor = place }
+
 pub fn grab(place: Point) {
+  @cursor = none
   if choice.stroke_at(place) is some(stroke) { @toy.grab(stroke) }
 }
 

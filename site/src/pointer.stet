@@ -22,6 +22,9 @@ data Tilter { id: Int, from_y: F64, from_tilt: Tilt, has_dragged: Bool = false }
 var presser: Int? = none
 var tilter: Tilter? = none
 
+// Whether the pointer would take hold of the frame, or already has.
+pub live is_on_frame = @tilter is not none or (@presser is none and play.cursor is none)
+
 fn spot_of(event: PointerEvent) -> Point { point(event.x, event.y) * (picture_width / event.width) }
 
 // An object is aimed at the pins that it will meet first, which are those at the stop on its side.
@@ -53,6 +56,10 @@ pub fn down(event: PointerEvent) {
 
 pub fn move(event: PointerEvent) {
   if @presser == event.id { play.drag(kept_in_frame(place_of(event))) }
+  if @presser is none and @tilter is none {
+    play.hover(if is_over_pins(event) { kept_in_frame(place_of(event)) } else { none })
+  }
+
   if @tilter is some(held) and held.id == event.id {
     way = event.y - held.from_y
     if held.has_dragged or way.abs() > tap_slack {
@@ -63,6 +70,8 @@ pub fn move(event: PointerEvent) {
     }
   }
 }
+
+pub fn leave() { play.hover(none) }
 
 pub fn up(event: PointerEvent) {
   if @tilter is some(held) and held.id == event.id and not held.has_dragged {

@@ -1,29 +1,23 @@
 // The canvas that shows the board.
 import browser
-import ./board { Pin }
 import ./camera { Camera, picture_height, picture_width }
-import ./forces { Tap, Tilt, jolts }
+import ./finish { Finish }
 import ./frame_painter
 import ./pin_painter { PinPainter }
 import ./play
 import ./pointer
+import ./scene { Scene }
 
-// All that the picture depends on. It's only painted again when this changes.
-data Scene { pins: List<Pin>, tilt: Tilt, taps: List<Tap>, pixel_width: Int }
-
+pub var finish = Finish.steel
 var pixel_width = 0
 
-live scene = Scene {
-  pins: play.toy.board.pins,
-  tilt: play.toy.tilt,
-  taps: play.toy.taps,
-  pixel_width: @pixel_width,
-}
+pub fn use_finish(wanted: Finish) { @finish = wanted }
 
 pub view Stage() {
   <div class="stage">
     <canvas
       id="board"
+      class.on-frame={pointer.is_on_frame}
       role="img"
       aria-label="The pin board"
       on.mount={await keep_painted(element)}
@@ -31,6 +25,7 @@ pub view Stage() {
       on.pointermove={pointer.move(event)}
       on.pointerup={pointer.up(event)}
       on.pointercancel={pointer.cancel(event)}
+      on.pointerleave={pointer.leave()}
       on.contextmenu.prevent={}
     ></canvas>
   </div>
@@ -40,28 +35,29 @@ fn measure(canvas: HTMLCanvasElement) {
   @pixel_width = (F64(canvas.client_width) * window.device_pixel_ratio).to_int_clamped(640, 2560)
 }
 
+// Paints at most once a frame, and not at all while nothing changes.
 fn keep_painted(canvas: HTMLCanvasElement) {
   pen = canvas.get_context("2d") else return
   measure(canvas)
   ResizeObserver(_ => measure(canvas)).observe(canvas)
   loop {
-    width = @pixel_width
+    (width, metal) = (@pixel_width, @finish)
     canvas.width = width
     canvas.height = (F64(width) * picture_height / picture_width).round()
     pen.scale(F64(width) / picture_width, F64(width) / picture_width)
-    painter = PinPainter(width / 80)
-    while @pixel_width == width {
-      painted = @scene
+    painter = PinPainter(metal, width / 80)
+    while @pixel_width == width and @finish == metal {
+      painted = play.scene
       paint(pen, painter, painted)
       _ = await Window.next_frame()
-      await until @scene != painted
+      await until play.scene != painted or @pixel_width != width or @finish != metal
     }
   }
 }
 
-fn paint(pen: CanvasRenderingContext2D, painter: PinPainter, shown: Scene) {
+fn paint(pen: CanvasRenderingContext2D, painter: PinPainter, scene: Scene) {
   pen.clear_rect(0, 0, picture_width, picture_height)
-  frame_painter.draw_behind_pins(pen, Camera(shown.tilt))
-  painter.draw(pen, shown.pins, shown.tilt, jolts(shown.taps))
+  frame_painter.draw_behind_pins(pen, Camera(scene.tilt))
+  painter.draw(pen, scene)
   frame_painter.draw_before_pins(pen)
 }

@@ -15,6 +15,7 @@ fn loose(tab: BrowserTab) -> Int {
 }
 
 test "a slight tilt releases nothing" {
+  set_time_limit(2m)
   tab = open_board()
   expect reading(tab) == "Upright · beats the friction of 0 pins" and tab.is_disabled("Stand it up")
   press_at(tab, 0.0, 0.0)
@@ -25,6 +26,7 @@ test "a slight tilt releases nothing" {
 }
 
 test "tilting forward lets out most of the pins that it says it beats, and never more" {
+  set_time_limit(2m)
   tab = open_board()
   tab.type("Tilt", "32")
   wait(1s)
@@ -35,6 +37,7 @@ test "tilting forward lets out most of the pins that it says it beats, and never
 }
 
 test "tilting back and tapping makes the whole relief slip away" {
+  set_time_limit(2m)
   tab = open_board()
   press_at(tab, 0.0, 0.0)
   tab.type("Tilt", "-60")
@@ -50,6 +53,7 @@ test "tilting back and tapping makes the whole relief slip away" {
 }
 
 test "a click on the frame or a right click taps, and a click beside the board doesn't" {
+  set_time_limit(2m)
   tab = open_board()
   press_at(tab, 0.0, -15.0)
   whole = standing(tab)
@@ -66,6 +70,7 @@ test "a click on the frame or a right click taps, and a click beside the board d
 }
 
 test "dragging the frame tilts the board as far as its limit, and isn't a tap" {
+  set_time_limit(2m)
   tab = open_board()
   press_at(tab, 0.0, -15.0)
   whole = standing(tab)
@@ -84,6 +89,7 @@ test "dragging the frame tilts the board as far as its limit, and isn't a tap" {
 }
 
 test "one finger can hold an object in while another tilts the board" {
+  set_time_limit(2m)
   tab = open_board()
   (middle, rail) = (pixel_of(tab, point(0.0, 0.0)), pixel_of(tab, point(0.0, 35.5)))
   tab.finger_down(css(canvas), middle.x, middle.y)

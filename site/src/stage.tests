@@ -1,0 +1,46 @@
+import test_tabs { BrowserTab, css, wait }
+import ./helpers { canvas, color_near, looks_raised, open_board, point_at, press_at, standing }
+
+with test_tabs
+
+fn looks_amber(tab: BrowserTab, x: F64, y: F64) -> Bool {
+  color = color_near(tab, x, y, 0)
+  color.r > color.b + 30
+}
+
+test "hovering marks where the print would go without moving a pin, until the pointer leaves" {
+  set_time_limit(2m)
+  tab = open_board()
+  point_at(tab, 20.0, 0.0)
+  wait(200ms)
+  expect looks_amber(tab, 20.0, -12.0) and not looks_amber(tab, 20.0, -18.0) and standing(tab) == 0
+  tab.hover("Paw")
+  wait(200ms)
+  expect not looks_amber(tab, 20.0, -12.0)
+}
+
+test "brass pins are yellow, and tempered ones go from blue to straw as they come out" {
+  set_time_limit(2m)
+  tab = open_board()
+  press_at(tab, 0.0, 0.0)
+  expect not looks_amber(tab, -30.0, 0.0)
+  tab.click("Brass")
+  wait(200ms)
+  expect looks_amber(tab, -30.0, 0.0)
+  tab.click("Tempered")
+  wait(200ms)
+  (flat, wall) = (color_near(tab, -30.0, 0.0, 0), color_near(tab, 0.0, -12.0, 100))
+  expect flat.b > flat.r + 30 and wall.r > wall.b + 30
+}
+
+test "the page fits a phone, and a press there still lands under the finger" {
+  set_time_limit(2m)
+  tab = open_board()
+  tab.resize(360, 740)
+  wait(200ms)
+  expect not tab.overflows_horizontally(css("html"))
+  expect tab.bounding_box(css(canvas)).width == 360.0
+  tab.click("Rolling pin")
+  press_at(tab, 25.0, 0.0)
+  expect looks_raised(tab, 25.0, 10.0) and not looks_raised(tab, 10.0, 10.0)
+}
