@@ -130,6 +130,14 @@ aside {
 .settings > .segmented button { flex: 1 }
 .settings output { text-align: end; font-variant-numeric: tabular-nums }
 
+.cutaway { margin: auto 0 0 }
+.cutaway svg { display: block; width: 100%; height: auto; border-radius: 6px; background: #0a0c0d }
+.cutaway rect { fill: #7d4f2c }
+.cutaway .object { fill: var(--brass); shape-rendering: crispEdges }
+.cutaway .shafts { stroke: #8d96a1; stroke-width: 3.5 }
+.cutaway .heads { stroke: #eef2f7; stroke-width: 10; stroke-linecap: round }
+.cutaway figcaption { margin-top: 0.3rem; font-size: 0.8rem; color: var(--muted-foreground) }
+
 @media (max-width: 52rem) {
   main {
     grid-template: "header" "stage" "stand" "aside" 1fr / minmax(0, 1fr);

@@ -1,3 +1,4 @@
+import ./cutaway { Cutaway }
 import ./drawer { Drawer, Grip, Letters, Look, Routines }
 import ./holes { hole_count }
 import ./play
@@ -21,6 +22,7 @@ view Page() {
       <Grip/>
       <Look/>
       <Routines/>
+      <Cutaway/>
     </aside>
   </main>
 }

@@ -15,6 +15,9 @@ pub var toy = opening_toy()
 // Where the next press would go.
 pub var cursor: Point? = none
 
+// Where the player last aimed, which is kept when the cursor goes.
+pub var last_place = point(0.0, 0.0)
+
 pub live scene = Scene { pins: @toy.board.pins, tilt: @toy.tilt, taps: @toy.taps, marks: marks() }
 pub live standing_count = @toy.board.standing_count()
 pub live loose_count = @toy.board.loose_count(pull_at(@toy.wanted_tilt))
@@ -50,10 +53,14 @@ pub fn trot() {
   @toy.perform(routines.trot(mould_of(:hoof), heading, choice.side))
 }
 
-pub fn hover(place: Point?) { @cursor = place }
+pub fn hover(place: Point?) {
+  @cursor = place
+  @last_place = place else @last_place
+}
 
 pub fn grab(place: Point) {
   @cursor = none
+  @last_place = place
   if choice.stroke_at(place) is some(stroke) { @toy.grab(stroke) }
 }
 
@@ -63,7 +70,11 @@ pub fn press_letters() {
   let_go()
 }
 
-pub fn drag(place: Point) { @toy.drag(place) }
+pub fn drag(place: Point) {
+  @last_place = place
+  @toy.drag(place)
+}
+
 pub fn let_go() { @toy.let_go() }
 pub fn lean(degrees: Int) { @toy.lean(degrees.clamp(-max_tilt, max_tilt)) }
 pub fn tap(place: Point) { @toy.tap(place, new_seed()) }

@@ -44,3 +44,21 @@ test "the page fits a phone, and a press there still lands under the finger" {
   press_at(tab, 25.0, 0.0)
   expect looks_raised(tab, 25.0, 10.0) and not looks_raised(tab, 10.0, 10.0)
 }
+
+test "the cutaway follows the pointer, and shows the object for as long as it's held" {
+  set_time_limit(2m)
+  tab = open_board()
+  tab.click("Fingertip")
+
+  // This is the hole in row 11, column 21.
+  point_at(tab, -27.75, -23.38)
+  expect tab.texts(css("figcaption")) == ["Row 11 of 75 from the side, front upward"]
+  tab.pointer_down()
+  wait(400ms)
+  expect (tab.attribute(css(".heads"), "d") else "").contains("M205 -100v0")
+  expect (tab.attribute(css(".object"), "d") else "").contains("M200 144V24h10")
+  tab.pointer_up()
+  wait(400ms)
+  expect (tab.attribute(css(".heads"), "d") else "").contains("M205 -100v0")
+  expect tab.attribute(css(".object"), "d") == ""
+}
