@@ -22,17 +22,21 @@ main {
 
 main > header {
   grid-area: header;
-  display: flex;
-  flex-wrap: wrap;
-  align-items: baseline;
-  justify-content: space-between;
-  gap: 0 1.5rem;
-  padding: 1rem 1.75rem 0;
+  display: grid;
+  grid-template: "title standing tools" "hint hint hint" / 1fr auto auto;
+  align-items: center;
+  gap: 0 1rem;
+  padding: 0.9rem 1.25rem 0 1.75rem;
 }
 
-h1 { font-size: 1.7rem; font-weight: 500; letter-spacing: 0; color: #f4ead4 }
+main > header > * { margin: 0 }
 
-#standing { color: var(--muted-foreground); font-variant-numeric: tabular-nums }
+#hint { grid-area: hint; color: #b9c2bf }
+.tools { grid-area: tools; display: flex }
+
+h1 { grid-area: title; font-size: 1.7rem; font-weight: 500; letter-spacing: 0; color: #f4ead4 }
+
+#standing { grid-area: standing; color: var(--muted-foreground); font-variant-numeric: tabular-nums }
 #standing strong { color: var(--brass) }
 
 /* The canvas is as large as will fit in both directions. */
@@ -46,6 +50,7 @@ h1 { font-size: 1.7rem; font-weight: 500; letter-spacing: 0; color: #f4ead4 }
   cursor: crosshair;
 }
 
+#board:focus-visible { outline: 1px solid rgb(230 194 115 / 0.5); outline-offset: -1px; border-radius: 8px }
 #board.on-frame { cursor: grab }
 
 /* The controls under the board. */
@@ -138,16 +143,34 @@ aside {
 .cutaway .heads { stroke: #eef2f7; stroke-width: 10; stroke-linecap: round }
 .cutaway figcaption { margin-top: 0.3rem; font-size: 0.8rem; color: var(--muted-foreground) }
 
+.help { width: 36rem }
+.help h2 { outline: none }
+.help p { color: var(--foreground) }
+.help dl { columns: 2 14rem; display: block }
+.help dl > div { break-inside: avoid }
+
 @media (max-width: 52rem) {
   main {
-    grid-template: "header" "stage" "stand" "aside" 1fr / minmax(0, 1fr);
+    display: block;
     height: auto;
     min-height: 100dvh;
+    background: #1b2224;
   }
 
-  main > header { padding: 0.75rem 1rem 0.25rem }
+  main > header {
+    grid-template: "title title" "standing tools" "hint hint" / 1fr auto;
+    padding: 0.75rem 1rem 0.25rem;
+  }
+
+  /* A hint takes one line or two, and the board mustn't jump when it changes. */
+  #hint { min-height: 2lh }
   h1 { font-size: 1.4rem }
   .stage { aspect-ratio: 1280 / 920; max-height: 90dvh; width: 100% }
   .stand { padding: 0 1rem 1rem }
   aside { border-left: 0 }
+}
+
+/* The board stays in sight while the drawer scrolls under it. */
+@media (max-width: 52rem) and (max-aspect-ratio: 2 / 3) {
+  .stage { position: sticky; top: 0; z-index: 1; background: #1b2224 }
 }

@@ -1,18 +1,24 @@
+import icons { Icon }
+import widgets/tooltips
 import ./cutaway { Cutaway }
 import ./drawer { Drawer, Grip, Letters, Look, Routines }
+import ./help { Help, Hint }
 import ./holes { hole_count }
+import ./keys
 import ./play
 import ./stage { Stage }
 import ./stand { Stand }
 
 view Page() {
-  <main class="dark">
+  <main class="dark" on.keydown={keys.on_page(event)}>
     <header>
       <h1>"Hoofprints in a Pin Board"</h1>
       <p id="standing">
         <strong>{play.standing_count.with_commas()}</strong>
         " of {hole_count.with_commas()} pins out"
       </p>
+      <Tools/>
+      <Hint/>
     </header>
     <Stage/>
     <Stand/>
@@ -24,5 +30,19 @@ view Page() {
       <Routines/>
       <Cutaway/>
     </aside>
+    <tooltips.Tooltips/>
   </main>
+}
+
+view Tools() {
+  var shows_help = false
+
+  <div class="tools">
+    <Tool label="How to play" icon={icons.circle_question_mark} on.click={@shows_help = true}/>
+    if @shows_help { <Help on.close={@shows_help = false}/> }
+  </div>
+}
+
+view Tool(label: Str, icon: icons.Drawing, ...button) {
+  <button class="ghost icon" aria-label={label} data-tip={label} ...><Icon name={icon}/></button>
 }

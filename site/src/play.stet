@@ -10,7 +10,10 @@ import ./toy { Toy }
 
 const tick_ms = 1000.0 / 60.0
 
+pub type Holder = pointer(id: Int) | keyboard
+
 pub var toy = opening_toy()
+pub var holder: Holder? = none
 
 // Where the next press would go.
 pub var cursor: Point? = none
@@ -58,24 +61,38 @@ pub fn hover(place: Point?) {
   @last_place = place else @last_place
 }
 
-pub fn grab(place: Point) {
+// There's one object, so it's refused while someone else has it.
+pub fn grab(by: Holder, place: Point) {
+  if @holder is not none { return }
+  @toy.grab(choice.stroke_at(place) else return)
+  @holder = by
   @cursor = none
   @last_place = place
-  if choice.stroke_at(place) is some(stroke) { @toy.grab(stroke) }
+}
+
+// Drags the object if this is who has it, and moves the cursor if nobody does.
+pub fn aim(by: Holder, place: Point) {
+  if @holder is none { hover(place) }
+  if @holder == by {
+    @last_place = place
+    @toy.drag(place)
+  }
+}
+
+pub fn let_go(by: Holder) {
+  if @holder == by { drop() }
+}
+
+pub fn drop() {
+  @holder = none
+  @toy.let_go()
 }
 
 pub fn press_letters() {
   choice.choose(:letters)
-  grab(point(0.0, 0.0))
-  let_go()
+  @toy.perform([choice.stroke_at(point(0.0, 0.0)) else return])
 }
 
-pub fn drag(place: Point) {
-  @last_place = place
-  @toy.drag(place)
-}
-
-pub fn let_go() { @toy.let_go() }
 pub fn lean(degrees: Int) { @toy.lean(degrees.clamp(-max_tilt, max_tilt)) }
 pub fn tap(place: Point) { @toy.tap(place, new_seed()) }
 

@@ -19,11 +19,10 @@ const degrees_per_height = 200.0
 data Tilter { id: Int, from_y: F64, from_tilt: Tilt, has_dragged: Bool = false }
 
 // One pointer can press an object while another tilts the board.
-var presser: Int? = none
 var tilter: Tilter? = none
 
 // Whether the pointer would take hold of the frame, or already has.
-pub live is_on_frame = @tilter is not none or (@presser is none and play.cursor is none)
+pub live is_on_frame = @tilter is not none or (play.holder is none and play.cursor is none)
 
 fn spot_of(event: PointerEvent) -> Point { point(event.x, event.y) * (picture_width / event.width) }
 
@@ -48,16 +47,16 @@ pub fn down(event: PointerEvent) {
     if @tilter is none {
       @tilter = Tilter { id: event.id, from_y: event.y, from_tilt: play.toy.wanted_tilt }
     }
-  } else if @presser is none {
-    @presser = event.id
-    play.grab(kept_in_frame(place_of(event)))
+  } else {
+    play.grab(:pointer(event.id), kept_in_frame(place_of(event)))
   }
 }
 
 pub fn move(event: PointerEvent) {
-  if @presser == event.id { play.drag(kept_in_frame(place_of(event))) }
-  if @presser is none and @tilter is none {
-    play.hover(if is_over_pins(event) { kept_in_frame(place_of(event)) } else { none })
+  if play.holder is not none or (@tilter is none and is_over_pins(event)) {
+    play.aim(:pointer(event.id), kept_in_frame(place_of(event)))
+  } else {
+    play.hover(none)
   }
 
   if @tilter is some(held) and held.id == event.id {
@@ -83,7 +82,7 @@ pub fn up(event: PointerEvent) {
 
 pub fn cancel(event: PointerEvent) {
   if @tilter?.id == event.id { @tilter = none }
-  if @presser == event.id { let_go() }
+  play.let_go(:pointer(event.id))
 }
 
 fn tap_if_on_board(event: PointerEvent) {
@@ -91,16 +90,11 @@ fn tap_if_on_board(event: PointerEvent) {
   if is_within(place, outer_corner) { play.tap(place) }
 }
 
-fn let_go() {
-  @presser = none
-  play.let_go()
-}
-
 // A button that's let go in another window may never be reported.
 task release_on_blur {
   loop {
     await Window.wait_for(["blur"])
     @tilter = none
-    let_go()
+    play.drop()
   }
 }

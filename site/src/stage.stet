@@ -3,6 +3,7 @@ import browser
 import ./camera { Camera, picture_height, picture_width }
 import ./finish { Finish }
 import ./frame_painter
+import ./keys
 import ./pin_painter { PinPainter }
 import ./play
 import ./pointer
@@ -18,14 +19,18 @@ pub view Stage() {
     <canvas
       id="board"
       class.on-frame={pointer.is_on_frame}
-      role="img"
-      aria-label="The pin board"
+      role="application"
+      aria-label="The pin board. The arrow keys aim, and Space presses."
+      tabindex="0"
       on.mount={await keep_painted(element)}
       on.pointerdown={pointer.down(event)}
       on.pointermove={pointer.move(event)}
       on.pointerup={pointer.up(event)}
       on.pointercancel={pointer.cancel(event)}
       on.pointerleave={pointer.leave()}
+      on.keydown={keys.down_on_board(event)}
+      on.keyup={keys.up_on_board(event)}
+      on.blur={keys.leave_board()}
       on.contextmenu.prevent={}
     ></canvas>
   </div>

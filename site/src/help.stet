@@ -1,0 +1,44 @@
+// The words that tell the player what to do.
+import widgets/dialog
+import widgets/shortcuts
+import ./board { travel }
+import ./choice
+import ./keys
+import ./play
+
+// A press that could do nothing gets an explanation.
+pub view Hint() {
+  live is_all_out = play.toy.board.pins.all(pin => pin.depth == travel)
+
+  <p id="hint" role="status">
+    if choice.item == :letters and choice.letters is none {
+      "There are no letters to press. Type some in the box under the drawer."
+    } else if choice.side == :front and play.standing_count == 0 {
+      "No pins are out to be pushed back. Press from behind, or roll them all out."
+    } else if choice.side == :back and @is_all_out {
+      "Every pin is right out. Press from in front to carve into them."
+    } else {
+      "Press or drag on the pins. Drag the frame up or down to tilt it, and click it to tap."
+    }
+  </p>
+}
+
+pub view Help(on.close) {
+  <dialog.Dialog class="help" aria-labelledby="help-title" on.close={on.close()}>
+    <h2 id="help-title" tabindex="-1" autofocus>"How to play"</h2>
+    <p>
+      "Take something from the drawer, and press it into the pins. From behind it pushes them out, "
+      "and from in front it sends them back. Drag it to leave a wake."
+    </p>
+    <p>
+      "Every pin has its own friction, so a tilt only frees the loose ones. Tap the board to shake "
+      "the rest. A right click taps it wherever you point."
+    </p>
+    <p>
+      "Once you've tabbed to the board, the arrow keys aim and Space presses. These keys work "
+      "anywhere but in the text box:"
+    </p>
+    <shortcuts.Sheet commands={keys.commands}/>
+    <button on.click={on.close()}>"Close"</button>
+  </dialog.Dialog>
+}

@@ -1,0 +1,28 @@
+import test_tabs { css, role, wait }
+import ./helpers { open_board, open_page }
+
+with test_tabs
+
+test "the hint says why a press would do nothing" {
+  set_time_limit(2m)
+  tab = open_board()
+  expect tab.has_text(css("#hint"), "Press or drag on the pins.")
+  tab.click("In front")
+  expect tab.has_text(css("#hint"), "No pins are out to be pushed back.")
+  tab.click("Roll all out")
+  wait(1s)
+  expect tab.has_text(css("#hint"), "Press or drag on the pins.")
+  tab.click("Behind")
+  expect tab.has_text(css("#hint"), "Every pin is right out.")
+  tab.type("Letters to press", " ")
+  expect tab.has_text(css("#hint"), "There are no letters to press.")
+}
+
+test "the help lists the keys, and Escape closes it" {
+  set_time_limit(2m)
+  tab = open_page()
+  tab.click("How to play")
+  expect tab.has_text(role(:dialog), "Tap the board")
+  tab.press("escape")
+  expect tab.count(role(:dialog)) == 0
+}

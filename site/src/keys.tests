@@ -1,0 +1,76 @@
+import test_tabs { css, role, wait }
+import ./helpers { canvas, looks_raised, open_board, open_page, point_at, standing }
+
+with test_tabs
+
+test "the arrow keys aim, and drag the object while Space is held" {
+  set_time_limit(2m)
+  tab = open_board()
+  tab.click("Fingertip")
+  tab.focus(css(canvas))
+  for _ in 0..5 { tab.press("up") }
+  tab.key_down("space")
+  wait(300ms)
+  for _ in 0..10 { tab.press("right") }
+  tab.key_up("space")
+  for _ in 0..5 { tab.press("right") }
+  wait(1s)
+  expect looks_raised(tab, 0.0, -10.0) and looks_raised(tab, 12.0, -10.0)
+  expect not looks_raised(tab, 12.0, 0.0) and not looks_raised(tab, 34.0, -10.0)
+}
+
+test "the keyboard's object is let go when the focus leaves, but the mouse's isn't" {
+  set_time_limit(2m)
+  tab = open_board()
+  tab.focus(css(canvas))
+  tab.key_down("space")
+  wait(300ms)
+  expect tab.attribute(css(".object"), "d") != ""
+  tab.focus("Tap")
+  wait(300ms)
+  expect tab.attribute(css(".object"), "d") == ""
+
+  point_at(tab, 20.0, 0.0)
+  tab.pointer_down()
+  tab.key_up("space")
+  tab.focus("Tap")
+  wait(500ms)
+  expect tab.attribute(css(".object"), "d") != ""
+}
+
+test "each letter key does what the help says, and stops at its limit" {
+  set_time_limit(2m)
+  tab = open_board()
+  for key in ["w", "w", "s", "d", "d", "a", "e", "e", "q", "f"] { tab.press(key) }
+  expect [tab.value("Tilt"), tab.value("Size"), tab.value("Turn")] == ["-5", "110", "15"]
+  expect tab.attribute("In front", "aria-pressed") == "true"
+  for _ in 0..13 {
+    for key in ["w", "a", "e"] { tab.press(key) }
+  }
+
+  expect [tab.value("Tilt"), tab.value("Size"), tab.value("Turn")] == ["-60", "50", "-150"]
+  tab.press("u")
+  tab.click("Roll all out")
+  wait(1500ms)
+  expect tab.value("Tilt") == "0" and standing(tab) > 7000
+  tab.press("r")
+  wait(1s)
+  expect standing(tab) == 0
+}
+
+test "T taps the board" {
+  set_time_limit(2m)
+  tab = open_page()
+  wait(1500ms)
+  whole = standing(tab)
+  tab.press("t")
+  wait(800ms)
+  expect standing(tab) < whole
+}
+
+test "letters that are typed in the box aren't shortcuts" {
+  set_time_limit(2m)
+  tab = open_page()
+  tab.type("Letters to press", "wade")
+  expect [tab.value("Tilt"), tab.value("Size"), tab.value("Turn")] == ["0", "100", "0"]
+}
