@@ -6,11 +6,20 @@ import ./help { Help, Hint }
 import ./holes { hole_count }
 import ./keys
 import ./play
+import ./speaker
 import ./stage { Stage }
 import ./stand { Stand }
 
 view Page() {
-  <main class="dark" on.keydown={keys.on_page(event)}>
+  <main
+    class="dark"
+    on.pointerdown={speaker.wake()}
+    on.pointerup={speaker.wake()}
+    on.keydown={
+      speaker.wake()
+      keys.on_page(event)
+    }
+  >
     <header>
       <h1>"Hoofprints in a Pin Board"</h1>
       <p id="standing">
@@ -38,6 +47,12 @@ view Tools() {
   var shows_help = false
 
   <div class="tools">
+    <Tool
+      label="Sound"
+      icon={if speaker.is_on { icons.volume_2 } else { icons.volume_x }}
+      aria-pressed={speaker.is_on}
+      on.click={speaker.toggle()}
+    />
     <Tool label="How to play" icon={icons.circle_question_mark} on.click={@shows_help = true}/>
     if @shows_help { <Help on.close={@shows_help = false}/> }
   </div>

@@ -6,6 +6,7 @@ import ./frame { outer_corner }
 import ./point { Point, point }
 import ./routines
 import ./scene { Scene }
+import ./speaker
 import ./toy { Toy }
 
 const tick_ms = 1000.0 / 60.0
@@ -94,7 +95,11 @@ pub fn press_letters() {
 }
 
 pub fn lean(degrees: Int) { @toy.lean(degrees.clamp(-max_tilt, max_tilt)) }
-pub fn tap(place: Point) { @toy.tap(place, new_seed()) }
+
+pub fn tap(place: Point) {
+  @toy.tap(place, new_seed())
+  speaker.knock()
+}
 
 // Taps the top of the frame, at a different place each time.
 pub fn tap_top() { tap(point(F64(Random.below(81) - 40), -outer_corner.y)) }
@@ -113,6 +118,7 @@ task keep_time {
     while owed_ms >= tick_ms {
       owed_ms -= tick_ms
       @toy.tick()
+      speaker.slide(@toy.moved_count)
     }
   }
 }
