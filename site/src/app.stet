@@ -1,4 +1,5 @@
 import icons { Icon }
+import widgets/toasts
 import widgets/tooltips
 import ./cutaway { Cutaway }
 import ./drawer { Drawer, Grip, Letters, Look, Routines }
@@ -39,6 +40,7 @@ view Page() {
       <Routines/>
       <Cutaway/>
     </aside>
+    <toasts.ToastList/>
     <tooltips.Tooltips/>
   </main>
 }
@@ -53,6 +55,7 @@ view Tools() {
       aria-pressed={speaker.is_on}
       on.click={speaker.toggle()}
     />
+    <Tool label="Save a picture" icon={icons.camera} on.click={stage.save_picture()}/>
     <Tool label="How to play" icon={icons.circle_question_mark} on.click={@shows_help = true}/>
     if @shows_help { <Help on.close={@shows_help = false}/> }
   </div>

@@ -1,5 +1,6 @@
 // The canvas that shows the board.
 import browser
+import widgets/toasts
 import ./camera { Camera, picture_height, picture_width }
 import ./finish { Finish }
 import ./frame_painter
@@ -13,6 +14,17 @@ pub var finish = Finish.steel
 var pixel_width = 0
 
 pub fn use_finish(wanted: Finish) { @finish = wanted }
+
+pub action save_picture() {
+  skip if running
+
+  canvas = document.element("canvas#board")
+  if await canvas.blob("image/png") is some(picture) {
+    Files.download(File([picture], "pin-board.png", type: "image/png"))
+  } else {
+    toasts.show("This browser couldn't make the picture.", kind: :error)
+  }
+}
 
 pub view Stage() {
   <div class="stage">

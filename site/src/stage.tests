@@ -1,4 +1,4 @@
-import test_tabs { BrowserTab, css, wait }
+import test_tabs { BrowserTab, becomes_true, css, wait }
 import ./helpers { canvas, color_near, looks_raised, open_board, point_at, press_at, standing }
 
 with test_tabs
@@ -61,4 +61,14 @@ test "the cutaway follows the pointer, and shows the object for as long as it's 
   wait(400ms)
   expect (tab.attribute(css(".heads"), "d") else "").contains("M205 -100v0")
   expect tab.attribute(css(".object"), "d") == ""
+}
+
+test "a saved picture is a PNG as large as the canvas" {
+  set_time_limit(2m)
+  tab = open_board()
+  tab.click("Save a picture")
+  expect becomes_true(5s, () => tab.downloads().size == 1)
+  file = tab.downloads()[0]
+  expect file.name == "pin-board.png" and file.body[1..4] == "PNG".bytes
+  expect "{file.body.be32(16) else 0}" == tab.attribute(css(canvas), "width")
 }
