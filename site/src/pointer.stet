@@ -5,7 +5,7 @@ import ./choice
 import ./forces { Tilt }
 import ./frame { inner_corner, is_within, kept_in_frame, outer_corner }
 import ./play
-import ./point { Point, point }
+import ./point { Point, distance, point }
 
 const right_button = 2
 
@@ -22,7 +22,7 @@ data Tilter { id: Int, from_y: F64, from_tilt: Tilt, has_dragged: Bool = false }
 var tilter: Tilter? = none
 
 // Whether the pointer would take hold of the frame, or already has.
-pub live is_on_frame = @tilter is not none or (play.holder is none and play.cursor is none)
+pub var is_on_frame = false
 
 fn spot_of(event: PointerEvent) -> Point { point(event.x, event.y) * (picture_width / event.width) }
 
@@ -53,10 +53,12 @@ pub fn down(event: PointerEvent) {
 }
 
 pub fn move(event: PointerEvent) {
-  if play.holder is not none or (@tilter is none and is_over_pins(event)) {
-    play.aim(:pointer(event.id), kept_in_frame(place_of(event)))
-  } else {
+  @is_on_frame = play.holder is none and (@tilter is not none or not is_over_pins(event))
+  place = kept_in_frame(place_of(event))
+  if @is_on_frame {
     play.hover(none)
+  } else if not is_on_fresh_print(place) {
+    play.aim(:pointer(event.id), place)
   }
 
   if @tilter is some(held) and held.id == event.id {
@@ -68,6 +70,11 @@ pub fn move(event: PointerEvent) {
       )
     }
   }
+}
+
+// The cursor's marks stay off a print that's just been made, until the pointer really moves on.
+fn is_on_fresh_print(place: Point) -> Bool {
+  play.holder is none and play.cursor is none and distance(place, play.last_place) < 3.0
 }
 
 pub fn leave() { play.hover(none) }

@@ -19,6 +19,20 @@ test "hovering marks where the print would go without moving a pin, until the po
   expect not looks_amber(tab, 20.0, -12.0)
 }
 
+test "a new print isn't covered by marks when the mouse trembles" {
+  set_time_limit(2m)
+  tab = open_board()
+  press_at(tab, 20.0, 0.0)
+  point_at(tab, 20.5, 0.0)
+  wait(200ms)
+  expect not looks_amber(tab, 22.0, 2.0) and tab.count(css(".on-frame")) == 0
+  point_at(tab, 24.0, 0.0)
+  wait(200ms)
+  expect looks_amber(tab, 24.0, 2.0)
+  point_at(tab, 24.0, 35.5)
+  expect tab.count(css(".on-frame")) == 1
+}
+
 test "brass pins are yellow, and tempered ones go from blue to straw as they come out" {
   set_time_limit(2m)
   tab = open_board()
