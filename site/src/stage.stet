@@ -15,15 +15,22 @@ var pixel_width = 0
 
 pub fn use_finish(wanted: Finish) { @finish = wanted }
 
+// The canvas is clear round the board, so the picture is given a backdrop.
 pub action save_picture() {
   skip if running
 
   canvas = document.element("canvas#board")
-  if await canvas.blob("image/png") is some(picture) {
-    Files.download(File([picture], "pin-board.png", type: "image/png"))
-  } else {
+  picture = OffscreenCanvas(canvas.width, canvas.height)
+  pen = picture.get_context("2d") else panic("a new canvas has a 2D context")
+  pen.fill_style = "#1b2224"
+  pen.fill_rect(0, 0, canvas.width, canvas.height)
+  pen.draw_image(canvas, 0, 0)
+  png = await picture.convert_to_blob(type: "image/png") catch _ {
     toasts.show("This browser couldn't make the picture.", kind: :error)
+    return
   }
+
+  Files.download(File([png], "pin-board.png", type: "image/png"))
 }
 
 pub view Stage() {
