@@ -1,8 +1,9 @@
 import icons { Icon }
 import widgets/toasts
 import widgets/tooltips
+import ./controls { FinishPicker, PressSettings, Routines }
 import ./cutaway { Cutaway }
-import ./drawer { Drawer, Grip, Letters, Look, Routines }
+import ./drawer { Drawer, Letters }
 import ./help { Help, Hint }
 import ./holes { hole_count }
 import ./keys
@@ -35,8 +36,8 @@ view Page() {
     <aside aria-label="Things to press">
       <Drawer/>
       <Letters/>
-      <Grip/>
-      <Look/>
+      <PressSettings/>
+      <FinishPicker/>
       <Routines/>
       <Cutaway/>
     </aside>

@@ -8,8 +8,12 @@ import ./things { Thing }
 
 const first_text = "NEIGH"
 
+// An object's size is a percentage of its natural one.
+pub const smallest = 50
+pub const largest = 200
+
 pub type Item = thing(Thing) | letters
-pub type Percent = Int where 50 <= it <= 200
+pub type Percent = Int where smallest <= it <= largest
 pub type Turn = Int where -180 <= it <= 180
 
 pub var item = Item.thing(:hoof)
@@ -34,7 +38,7 @@ pub fn type_letters(typed: Str) {
 
 pub fn choose(wanted: Item) { @item = wanted }
 pub fn press_from(wanted: Side) { @side = wanted }
-pub fn resize(percent: Int) { @size = percent.clamp(50, 200) }
+pub fn resize(percent: Int) { @size = percent.clamp(smallest, largest) }
 
 // A turn past half a circle comes round the other way.
 pub fn turn_to(degrees: Int) {

@@ -1,11 +1,8 @@
-// The drawer of things to press, and the controls for how to hold them.
+// The drawer of things to press, and the box that letters are typed in.
 import browser
-import ./board { Side }
 import ./choice { Item }
-import ./finish { Finish }
 import ./mould { Mould }
 import ./play
-import ./stage
 import ./things { Thing }
 import ./thumbnail
 
@@ -48,60 +45,4 @@ pub view Letters() {
     />
     <button disabled={choice.letters is none}>"Press letters"</button>
   </form>
-}
-
-pub view Routines() {
-  <div class="buttons">
-    <button on.click={play.roll_from(:front)}>"Roll flat"</button>
-    <button on.click={play.roll_from(:back)}>"Roll all out"</button>
-    <button on.click={play.trot()}>"Send a horse"</button>
-  </div>
-}
-
-pub view Look() {
-  <div class="settings">
-    <span id="finish-label">"Pins"</span>
-    <div class="segmented" role="group" aria-labelledby="finish-label">
-      for finish in Finish.all {
-        <button aria-pressed={finish == stage.finish} on.click={stage.use_finish(finish)}>
-          {finish.label}
-        </button>
-      }
-    </div>
-  </div>
-}
-
-pub view Grip() {
-  <div class="settings">
-    <span id="side-label">"Press from"</span>
-    <div class="segmented" role="group" aria-labelledby="side-label">
-      for side in Side.all {
-        <button aria-pressed={side == choice.side} on.click={choice.press_from(side)}>
-          if side == :back { "Behind" } else { "In front" }
-        </button>
-      }
-    </div>
-    <label for="size">"Size"</label>
-    <input
-      id="size"
-      type="range"
-      min="50"
-      max="200"
-      step="10"
-      value={choice.size}
-      on.input={choice.resize(value)}
-    />
-    <output for="size">"{choice.size}%"</output>
-    <label for="turn">"Turn"</label>
-    <input
-      id="turn"
-      type="range"
-      min="-180"
-      max="180"
-      step="15"
-      value={choice.turn}
-      on.input={choice.turn_to(value)}
-    />
-    <output for="turn">"{choice.turn}°"</output>
-  </div>
 }

@@ -1,4 +1,4 @@
-import test_tabs { css, role, wait }
+import test_tabs { css, wait }
 import ./helpers { canvas, looks_raised, open_board, open_page, point_at, standing }
 
 with test_tabs

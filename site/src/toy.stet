@@ -27,8 +27,6 @@ pub fn Toy.is_at_rest(self) -> Bool {
 
 fn Toy.is_left_alone(self) -> Bool { @hand is none and @queue.is_empty() and @taps.is_empty() }
 
-pub fn Toy.is_held(self) -> Bool { @hand?.phase == :holding }
-
 // Starts to press an object, which stays in until `let_go`.
 pub fn Toy.grab(edit self, take stroke: Stroke) {
   @hurry()
