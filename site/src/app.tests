@@ -114,3 +114,10 @@ test "a second finger doesn't take the object, and a touch that's interrupted le
   press_at(tab, 25.0, 0.0)
   expect 1240 < standing(tab) < 1520
 }
+
+test "pressing things at random breaks nothing" {
+  set_time_limit(4m)
+  tab = open_page()
+  tab.run_random_steps(30)
+  expect 0 <= standing(tab) <= 7200
+}
