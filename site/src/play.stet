@@ -5,7 +5,7 @@ import ./forces { max_tilt, pull_at }
 import ./frame { outer_corner }
 import ./point { Point, point }
 import ./routines
-import ./scene { Scene }
+import ./picture { Scene }
 import ./speaker
 import ./toy { Toy }
 

@@ -5,13 +5,18 @@ import ./camera { Camera, picture_height, picture_width }
 import ./finish { Finish }
 import ./frame_painter
 import ./keys
+import ./picture { Area, Picture, picture_of }
 import ./pin_painter { PinPainter }
 import ./play
 import ./pointer
-import ./scene { Scene }
+
+// The canvas is started afresh whenever any of this changes.
+data Setup { finish: Finish, pixel_width: Int, wipe_count: Int }
 
 pub var finish = Finish.steel
 var pixel_width = 0
+var wipe_count = 0
+live setup = Setup { finish: @finish, pixel_width: @pixel_width, wipe_count: @wipe_count }
 
 pub fn use_finish(wanted: Finish) { @finish = wanted }
 
@@ -64,24 +69,40 @@ fn keep_painted(canvas: HTMLCanvasElement) {
   pen = canvas.get_context("2d") else return
   measure(canvas)
   ResizeObserver(_ => measure(canvas)).observe(canvas)
+
+  // A phone may wipe the canvas while the page is in the background.
+  canvas.on_contextrestored(_ => @wipe_count += 1)
   loop {
-    (width, metal) = (@pixel_width, @finish)
-    canvas.width = width
-    canvas.height = (F64(width) * picture_height / picture_width).round()
-    pen.scale(F64(width) / picture_width, F64(width) / picture_width)
-    painter = PinPainter(metal, width / 80)
-    while @pixel_width == width and @finish == metal {
-      painted = play.scene
-      paint(pen, painter, painted)
+    begun = @setup
+    canvas.width = begun.pixel_width
+    canvas.height = (F64(begun.pixel_width) * picture_height / picture_width).round()
+    painter = PinPainter(begun.finish, begun.pixel_width / 80)
+    var painted: Picture? = none
+    while @setup == begun {
+      scene = play.scene
+      picture = picture_of(scene)
+      if picture.area_changed_since(painted) is some(area) { paint(pen, painter, picture, area) }
+      painted = picture
       _ = await Window.next_frame()
-      await until play.scene != painted or @pixel_width != width or @finish != metal
+      await until play.scene != scene or @setup != begun
     }
   }
 }
 
-fn paint(pen: CanvasRenderingContext2D, painter: PinPainter, scene: Scene) {
-  pen.clear_rect(0, 0, picture_width, picture_height)
-  frame_painter.draw_behind_pins(pen, Camera(scene.tilt))
-  painter.draw(pen, scene)
+fn paint(pen: CanvasRenderingContext2D, painter: PinPainter, picture: Picture, area: Area) {
+  scale = F64(pen.canvas.width) / picture_width
+
+  // The area is trimmed to whole pixels, since a blurred edge would leave a seam.
+  from = (area.top_left * scale).map(part => part.ceil())
+  size = (area.bottom_right * scale).map(part => part.floor()) - from
+  pen.save()
+  pen.begin_path()
+  pen.rect(from.x, from.y, size.x, size.y)
+  pen.clip()
+  pen.clear_rect(from.x, from.y, size.x, size.y)
+  pen.scale(scale, scale)
+  frame_painter.draw_behind_pins(pen, Camera(picture.tilt))
+  painter.draw(pen, picture, area)
   frame_painter.draw_before_pins(pen)
+  pen.restore()
 }

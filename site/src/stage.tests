@@ -1,4 +1,4 @@
-import test_tabs { BrowserTab, becomes_true, css, wait }
+import test_tabs { BrowserTab, TestColor, becomes_true, css, wait }
 import ./helpers { canvas, color_near, looks_raised, open_board, point_at, press_at, standing }
 
 with test_tabs
@@ -31,6 +31,30 @@ test "a new print isn't covered by marks when the mouse trembles" {
   expect looks_amber(tab, 24.0, 2.0)
   point_at(tab, 24.0, 35.5)
   expect tab.count(css(".on-frame")) == 1
+}
+
+fn colors_across(tab: BrowserTab) -> List<TestColor> {
+  List.filled_by(300, i => tab.color_at(css(canvas), 150.0 + F64(i) * 2.0, 200.0 + F64(i) * 0.7))
+}
+
+test "a picture that was painted a part at a time is the same as one painted whole" {
+  set_time_limit(2m)
+  tab = open_board()
+  press_at(tab, -15.0, -5.0)
+  tab.click("Starfish")
+  press_at(tab, 10.0, 5.0)
+  point_at(tab, -10.0, 0.0)
+  wait(200ms)
+  tab.hover("Brass")
+  wait(200ms)
+  in_parts = colors_across(tab)
+  for finish in ["Brass", "Steel"] {
+    tab.click(finish)
+    wait(200ms)
+  }
+
+  // The browser may round an edge differently when it's clipped.
+  for i, whole in colors_across(tab) { expect (whole.g - in_parts[i].g).abs() <= 8 }
 }
 
 test "brass pins are yellow, and tempered ones go from blue to straw as they come out" {
