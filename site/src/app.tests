@@ -76,6 +76,15 @@ test "a horseshoe that's turned half way round opens upward" {
   expect looks_raised(tab, 22.0, 13.0) and not looks_raised(tab, 22.0, -13.0)
 }
 
+test "a quarter turn is clockwise, so the horseshoe opens to the left" {
+  set_time_limit(2m)
+  tab = open_board()
+  tab.click("Horseshoe")
+  tab.type("Turn", "90")
+  press_at(tab, 0.0, 0.0)
+  expect looks_raised(tab, 13.0, 0.0) and not looks_raised(tab, -13.0, 0.0)
+}
+
 test "pressing from the front sends pins back" {
   set_time_limit(2m)
   tab = open_board()

@@ -88,6 +88,25 @@ test "dragging the frame tilts the board as far as its limit, and isn't a tap" {
   expect tab.value("Tilt") == "0" and standing(tab) == whole
 }
 
+test "a tilted board is drawn tilted, and a press on it lands under the pointer" {
+  set_time_limit(2m)
+  tab = open_board()
+  top = pixel_of(tab, point(0.0, rail_y))
+  expect tab.color_at(css(canvas), top.x, top.y).a == 255
+  tab.type("Tilt", "-50")
+  wait(600ms)
+  expect tab.color_at(css(canvas), top.x, top.y).a == 0
+
+  // This is the hole in row 11, column 21.
+  pixel = pixel_of(tab, point(-27.75, -23.38), tilt: -50)
+  tab.click("Fingertip")
+  tab.point_at(css(canvas), pixel.x, pixel.y)
+  tab.pointer_down()
+  wait(400ms)
+  expect tab.has_text(css("figcaption"), "Row 11 of")
+  expect (tab.attribute(css(".heads"), "d") else "").contains("M205 -100v0")
+}
+
 test "one finger can hold an object in while another tilts the board" {
   set_time_limit(2m)
   tab = open_board()
