@@ -16,7 +16,7 @@ main {
     "stage aside" minmax(0, 1fr)
     "stand aside" auto / minmax(0, 1fr) 21.5rem;
   height: 100dvh;
-  min-height: 34rem;
+  min-height: 19rem;
   background: radial-gradient(ellipse 70% 80% at 24% 22%, #34403f, #1b2224 55%, #101315);
 }
 
@@ -149,7 +149,23 @@ aside {
 .help dl { columns: 2 14rem; display: block }
 .help dl > div { break-inside: avoid }
 
-@media (max-width: 52rem) {
+/* A short window packs the drawer tighter. */
+@media (max-height: 45rem) {
+  aside { gap: 0.55rem; padding-block: 0.7rem }
+  .drawer button { gap: 0; padding-block: 0.3rem 0.15rem }
+  .drawer canvas { width: 2.6rem; height: 2.6rem }
+  .settings { row-gap: 0.3rem }
+}
+
+/* A phone on its side keeps the drawer beside the board, and has no room for words above it. */
+@media (max-height: 30rem) and (orientation: landscape) {
+  main > header { padding: 0.2rem 0.5rem 0 1rem }
+  h1 { font-size: 1rem }
+  #hint, #standing { display: none }
+  .stand { flex-wrap: nowrap; padding: 0 1rem 0.4rem; font-size: 0.75rem }
+}
+
+@media (max-width: 60rem) and (orientation: portrait) {
   main {
     display: block;
     height: auto;
@@ -171,6 +187,6 @@ aside {
 }
 
 /* The board stays in sight while the drawer scrolls under it. */
-@media (max-width: 52rem) and (max-aspect-ratio: 2 / 3) {
+@media (max-width: 60rem) and (max-aspect-ratio: 2 / 3) {
   .stage { position: sticky; top: 0; z-index: 1; background: #1b2224 }
 }

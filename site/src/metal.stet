@@ -50,7 +50,7 @@ pub fn sheet_pixels(tints: [Color], cell_size: Int) -> List<u8> {
 
 fn shade(tint: Color, seen: Reflection, light: F64) -> Color {
   glare = seen.lamp * (0.04 + 1.05 * light)
-  tint * (seen.room * (0.04 + 1.2 * light)) + vec3(1.0, 0.97, 0.92) * glare
+  tint * (seen.room * (0.05 + 1.06 * light)) + vec3(1.0, 0.97, 0.92) * glare
 }
 
 pub fn push_pixel(edit pixels: List<u8>, color: Color, opacity: F64) {
