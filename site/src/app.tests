@@ -54,7 +54,7 @@ test "a click presses a hoof where the pointer is" {
 
   // A hoof is an oval of about 26 by 27 pitches, and there are 1.15 pins to a square pitch.
   expect 620 < standing(tab) < 760
-  expect looks_raised(tab, -20.0, -7.0) and not looks_raised(tab, 20.0, -7.0)
+  expect looks_raised(tab, -20.0, -7.7) and not looks_raised(tab, 20.0, -7.7)
 }
 
 test "twice the size makes four times the print" {

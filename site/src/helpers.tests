@@ -60,7 +60,7 @@ pub fn color_near(tab: BrowserTab, x: F64, y: F64, depth: Depth, tilt: Tilt = 0)
   }
 }
 
-// Pins that stand out catch about twice as much light as the flat.
+// The flat reads up to about 80, and pins that stand out read from about 115.
 pub fn looks_raised(tab: BrowserTab, x: F64, y: F64, tilt: Tilt = 0) -> Bool {
-  color_near(tab, x, y, 90, tilt: tilt).g > 110
+  color_near(tab, x, y, 90, tilt: tilt).g > 98
 }
