@@ -42,11 +42,14 @@ fn mix(from: F64, to: F64, part: F64) -> F64 { from + (to - from) * part }
 
 // How far the mould reaches along each hole, when its highest point is `sunk` steps past the stop.
 pub fn Mould.reach(self, pose: Pose, sunk: Depth) -> List<Depth> {
+  // No part goes further in than the hand has pushed it, so one that's right out touches nothing.
+  claim result.size == hole_count and every reach in result { reach <= sunk }
+
   cells_per_pitch = F64(@width) / (@span * pose.size)
   across = turned(point(cells_per_pitch, 0.0), pose.degrees.to_radians())
   List.filled_by(hole_count, hole => {
     offset = position(hole) - pose.place
     height = @height_at(across.dot(offset), across.cross(offset))
-    (height * F64(travel) - F64(travel - sunk)).round().to_int_clamped(0, travel)
+    (height * F64(travel) - F64(travel - sunk)).round().to_int_clamped(0, sunk)
   })
 }

@@ -17,6 +17,10 @@ pub type Toy {
 }
   // The object that the board keeps its pins out of is the one in the hand, where it is now.
   claim if @hand is some(held) { @board.pressed == held.solid() }
+  // An object that has been taken away holds no pin.
+  claim if @hand is none {
+    every reach in @board.pressed.reach { reach == 0 }
+  }
 
 pub fn Toy.new(seed: u32) -> Toy { Toy { board: Board(forces.frictions(seed)) } }
 

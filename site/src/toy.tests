@@ -91,6 +91,15 @@ test "an object that's held keeps its pins out while the rest fall" {
   expect toy.board.pins.count(pin => position(pin.hole).length() < 5.8 and pin.depth > 0) < 40
 }
 
+test "an object that's been taken away holds no pin, even if its mould is too high" {
+  tall = Mould { width: 2, height: 2, heights: [1.5, 1.5, 1.5, 1.5], span: 15.0 }
+  var toy = Toy(7)
+  toy.perform([Stroke { ..slab(), mould: Frozen.of(tall) }])
+  toy.lean(-60)
+  settle(edit toy)
+  expect toy.board.pins.all(pin => pin.friction >= 776 or pin.depth == 0)
+}
+
 test "one tap crumbles a relief unevenly, and more so near the tap" {
   var toy = full_board()
   toy.tap(point(-48.0, 0.0), 1)
