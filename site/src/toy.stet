@@ -1,5 +1,5 @@
 // The board on its stand, and all that's being done to it. Time passes in ticks, 60 to a second.
-import ./board { Board }
+import ./board { Board, Pin }
 import ./forces { Tap, Tilt, pull_at }
 import ./hand { Hand, Stroke }
 import ./point { Point }
@@ -21,6 +21,22 @@ pub type Toy {
   claim if @hand is none {
     every reach in @board.pressed.reach { reach == 0 }
   }
+  // Nothing swaps in a board that has other pins.
+  claim every method {
+    every pin in old @board.pins { @board.pins[pin.hole].friction == pin.friction }
+  }
+  // Leaning, tapping, dragging and letting go move nothing until time passes.
+  claim every pub method except [tick, grab, perform] { @board.pins == old @board.pins }
+  claim every pub method except [tick] { @tilt == old @tilt }
+  // A new press completes the stroke before it, which can only push pins away from its own side.
+  claim every pub method except [tick] {
+    every pin in old @board.pins { is_only_pushed(pin, @board.pins[pin.hole], old @hand) }
+  }
+
+spec fn is_only_pushed(before: Pin, after: Pin, hand: Hand?) -> Bool {
+  held = hand else return after == before
+  if held.stroke.side == :back { after.depth >= before.depth } else { after.depth <= before.depth }
+}
 
 pub fn Toy.new(seed: u32) -> Toy { Toy { board: Board(forces.frictions(seed)) } }
 
@@ -85,12 +101,23 @@ fn Toy.start_next_stroke(edit self) {
 
 // Completes the stroke that's under way at once, and drops any that were waiting.
 fn Toy.hurry(edit self) {
+  claim @hand is none
+  claim every pin in old @board.pins { is_only_pushed(pin, @board.pins[pin.hole], old @hand) }
+
   @queue.clear()
   @let_go()
-  while @hand is not none { @move_hand() }
+  while @hand is not none {
+    invariant @hand is none or @hand?.stroke.side == old @hand?.stroke.side
+    invariant every pin in old @board.pins { is_only_pushed(pin, @board.pins[pin.hole], old @hand) }
+
+    @move_hand()
+  }
 }
 
 fn Toy.move_hand(edit self) {
+  claim @hand is none or @hand?.stroke.side == old @hand?.stroke.side
+  claim every pin in old @board.pins { is_only_pushed(pin, @board.pins[pin.hole], old @hand) }
+
   steps = @hand?.next_steps() else return
   for step in steps { @move_to(step) }
 }
