@@ -64,7 +64,7 @@ spec fn is_inside(pin: Pin, solid: Solid) -> Bool {
   }
 }
 
-spec fn is_free(solid: Solid, hole: Hole, depth: Int) -> Bool {
+pub spec fn is_free(solid: Solid, hole: Hole, depth: Int) -> Bool {
   if solid.side == :back {
     surface(solid, hole) <= depth <= travel
   } else {
@@ -90,6 +90,12 @@ pub fn Board.new(frictions: [Friction]) -> Board {
   Board { pins, pressed: Solid.nothing() }
 }
 
+// Whether an object would meet the pin in this hole, or one of its neighbors.
+pub spec fn Board.is_disturbed(self, hole: Hole, solid: Solid) -> Bool {
+  is_inside(@pins[hole], solid)
+    or any other in neighbors(hole) { is_inside(@pins[other], solid) }
+}
+
 pub fn Board.standing_count(self) -> Int { @pins.count(pin => pin.depth > 0) }
 
 // How many pins have less friction than this pull. Their neighbors may still hold some of them.
@@ -113,9 +119,7 @@ pub fn Board.press(edit self, take solid: Solid) {
 
   // A pin only moves if it was in the way, or one of its neighbors was.
   claim every pin in old @pins {
-    @pins[pin.hole] == pin
-      or is_inside(pin, solid)
-      or any other in neighbors(pin.hole) { is_inside((old @pins)[other], solid) }
+    @pins[pin.hole] == pin or (old self).is_disturbed(pin.hole, solid)
   }
 
   pushes = @pins.map(pin => Depth(max(solid.overlap(pin), 0)))

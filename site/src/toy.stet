@@ -1,7 +1,8 @@
 // The board on its stand, and all that's being done to it. Time passes in ticks, 60 to a second.
-import ./board { Board, Pin }
+import ./board { Board, Pin, Side, is_free }
 import ./forces { Tap, Tilt, pull_at }
 import ./hand { Hand, Stroke }
+import ./holes { Hole }
 import ./point { Point }
 
 pub type Toy {
@@ -74,7 +75,53 @@ pub fn Toy.lean(edit self, tilt: Tilt) { @wanted_tilt = tilt }
 
 pub fn Toy.tap(edit self, place: Point, seed: u32) { @taps.push(Tap { place, seed }) }
 
+// The hand that moves in the next tick. If it's free, it takes up the first stroke that's waiting.
+spec fn Toy.working_hand(self) -> Hand? {
+  if @hand is some(held) { return held }
+  Hand { stroke: try @queue.first(), phase: :finishing }
+}
+
+// Whether the object meets neither this pin nor a neighbor, anywhere on its way in the next tick.
+spec fn passes_by(hand: Hand?, board: Board, hole: Hole) -> Bool {
+  held = hand else return true
+  every step in held.next_steps() { not board.is_disturbed(hole, step.solid()) }
+}
+
+spec fn Toy.is_undisturbed(self, hole: Hole) -> Bool { passes_by(@working_hand(), @board, hole) }
+
 pub fn Toy.tick(edit self) {
+  spec jolts = forces.jolts(old @taps)
+
+  // A stuck pin stays put, unless the object meets it or a neighbor. Even then it's only pushed.
+  claim every pin in old @board.pins {
+    if pull_at(@tilt).abs() + jolts[pin.hole] <= pin.friction {
+      now = @board.pins[pin.hole]
+      if old @is_undisturbed(pin.hole) {
+        now == pin
+      } else {
+        is_only_pushed(pin, now, old @working_hand())
+      }
+    }
+  }
+
+  // A pin goes downhill or stays, unless an object that's downhill of it pushes it up.
+  claim every pin in old @board.pins {
+    depth = @board.pins[pin.hole].depth
+    uphill = if pull_at(@tilt) > 0 { Side.back } else { Side.front }
+    if old @is_undisturbed(pin.hole) or (old @working_hand())?.stroke.side == uphill {
+      if pull_at(@tilt) > 0 { depth >= pin.depth } else { depth <= pin.depth }
+    }
+  }
+
+  // A pin that's loose enough to beat all six neighbors is released, if it has room to go.
+  claim every pin in old @board.pins {
+    next = if pull_at(@tilt) > 0 { pin.depth + 1 } else { pin.depth - 1 }
+    is_loose = pull_at(@tilt).abs() + jolts[pin.hole] > pin.friction + 90
+    if old @is_undisturbed(pin.hole) and is_loose and is_free(@board.pressed, pin.hole, next) {
+      @board.pins[pin.hole].depth != pin.depth
+    }
+  }
+
   // With no object and no tap, a pin only moves if the tilt's pull is more than its friction.
   claim if old @is_left_alone() {
     every pin in old @board.pins {
@@ -93,6 +140,9 @@ pub fn Toy.tick(edit self) {
 }
 
 fn Toy.start_next_stroke(edit self) {
+  claim identical(@hand, old @working_hand())
+  claim @board.pins == old @board.pins
+
   if @hand is none and not @queue.is_empty() {
     stroke = @queue.remove(0)
     @move_to(Hand { stroke, phase: :finishing })
@@ -117,9 +167,20 @@ fn Toy.hurry(edit self) {
 fn Toy.move_hand(edit self) {
   claim @hand is none or @hand?.stroke.side == old @hand?.stroke.side
   claim every pin in old @board.pins { is_only_pushed(pin, @board.pins[pin.hole], old @hand) }
+  claim every pin in old @board.pins {
+    if passes_by(old @hand, old @board, pin.hole) { @board.pins[pin.hole] == pin }
+  }
 
   steps = @hand?.next_steps() else return
-  for step in steps { @move_to(step) }
+  for step in steps {
+    invariant @hand is none or @hand?.stroke.side == old @hand?.stroke.side
+    invariant every pin in old @board.pins { is_only_pushed(pin, @board.pins[pin.hole], old @hand) }
+    invariant every pin in old @board.pins {
+      if passes_by(old @hand, old @board, pin.hole) { @board.pins[pin.hole] == pin }
+    }
+
+    @move_to(step)
+  }
 }
 
 fn Toy.move_to(edit self, take next: Hand) {
