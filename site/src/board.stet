@@ -92,8 +92,7 @@ pub fn Board.new(frictions: [Friction]) -> Board {
 
 // Whether an object would meet the pin in this hole, or one of its neighbors.
 pub spec fn Board.is_disturbed(self, hole: Hole, solid: Solid) -> Bool {
-  is_inside(@pins[hole], solid)
-    or any other in neighbors(hole) { is_inside(@pins[other], solid) }
+  is_inside(@pins[hole], solid) or any other in neighbors(hole) { is_inside(@pins[other], solid) }
 }
 
 pub fn Board.standing_count(self) -> Int { @pins.count(pin => pin.depth > 0) }

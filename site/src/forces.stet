@@ -10,8 +10,22 @@ import ./point { Point, distance }
 pub const max_tilt = 60
 pub type Tilt = Int where -max_tilt <= it <= max_tilt
 
+// The sine by its series, which is within a hundred-thousandth at every tilt.
+spec fn sine(degrees: Tilt) -> F64 {
+  x = F64(degrees) * 3.14159265359 / 180.0
+  x * (1.0 - x * x / 6.0 * (1.0 - x * x / 20.0 * (1.0 - x * x / 42.0)))
+}
+
+// The prover can't follow `sin`, but it can read a table that's worked out in the build.
+const pulls = List.filled_by(2 * max_tilt + 1, i => {
+  Pull((1000.0 * F64(i - max_tilt).to_radians().sin()).round().to_int_clamped(-1000, 1000))
+})
+
 pub fn pull_at(tilt: Tilt) -> Pull {
-  (1000.0 * F64(tilt).to_radians().sin()).round().to_int_clamped(-1000, 1000)
+  claim (result > 0) == (tilt > 0) and (result < 0) == (tilt < 0)
+  claim (F64(result) - 1000.0 * sine(tilt)).abs() <= 0.51
+
+  pulls[tilt + max_tilt]
 }
 
 // Each pin's friction is partly its own and partly that of its patch of the board, which is why a

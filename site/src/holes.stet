@@ -30,9 +30,21 @@ pub fn hole_near(place: Point) -> Hole {
   row * columns + column
 }
 
+// Whether two holes are one pitch apart, by Pythagoras. Across, it counts in half pitches.
+spec fn are_touching(a: Hole, b: Hole) -> Bool {
+  across = (2 * (a % columns) + a / columns % 2 - 2 * (b % columns) - b / columns % 2).abs()
+  down = (a / columns - b / columns).abs()
+  across * across + 3 * down * down == 4
+}
+
 // The six holes around one: left, right, up left, up right, down left and down right. At the edge
 // of the board, the hole itself stands in for each one that's missing.
 pub fn neighbors(hole: Hole) -> [Hole; 6] {
+  claim every other in result { other == hole or are_touching(hole, other) }
+  claim every other: Hole {
+    if are_touching(hole, other) { result.has(other) }
+  }
+
   (column, row) = (hole % columns, hole / columns)
   left = column + row % 2 - 1
   [

@@ -107,15 +107,15 @@ pub fn Toy.tick(edit self) {
   // A pin goes downhill or stays, unless an object that's downhill of it pushes it up.
   claim every pin in old @board.pins {
     depth = @board.pins[pin.hole].depth
-    uphill = if pull_at(@tilt) > 0 { Side.back } else { Side.front }
+    uphill = if @tilt > 0 { Side.back } else { Side.front }
     if old @is_undisturbed(pin.hole) or (old @working_hand())?.stroke.side == uphill {
-      if pull_at(@tilt) > 0 { depth >= pin.depth } else { depth <= pin.depth }
+      if @tilt > 0 { depth >= pin.depth } else { depth <= pin.depth }
     }
   }
 
   // A pin that's loose enough to beat all six neighbors is released, if it has room to go.
   claim every pin in old @board.pins {
-    next = if pull_at(@tilt) > 0 { pin.depth + 1 } else { pin.depth - 1 }
+    next = if @tilt > 0 { pin.depth + 1 } else { pin.depth - 1 }
     is_loose = pull_at(@tilt).abs() + jolts[pin.hole] > pin.friction + 90
     if old @is_undisturbed(pin.hole) and is_loose and is_free(@board.pressed, pin.hole, next) {
       @board.pins[pin.hole].depth != pin.depth
