@@ -95,6 +95,23 @@ pub spec fn Board.is_disturbed(self, hole: Hole, solid: Solid) -> Bool {
   is_inside(@pins[hole], solid) or any other in neighbors(hole) { is_inside(@pins[other], solid) }
 }
 
+spec fn is_stuck(pin: Pin, pull: Pull, jolts: [Jolt]) -> Bool {
+  require jolts.size == hole_count
+
+  pull.abs() + jolts[pin.hole] <= pin.friction
+}
+
+// Whether a pin has room to go downhill, and the force to beat its own friction and the hold of
+// each neighbor that's stuck.
+pub spec fn is_released(pins: [Pin], hole: Hole, solid: Solid, pull: Pull, jolts: [Jolt]) -> Bool {
+  require pins.size == hole_count and jolts.size == hole_count
+
+  pin = pins[hole]
+  stuck_count = neighbors(hole).count(other => is_stuck(pins[other], pull, jolts))
+  pull.abs() + jolts[hole] > pin.friction + 15 * stuck_count
+    and is_free(solid, hole, if pull > 0 { pin.depth + 1 } else { pin.depth - 1 })
+}
+
 pub fn Board.standing_count(self) -> Int { @pins.count(pin => pin.depth > 0) }
 
 // How many pins have less friction than this pull. Their neighbors may still hold some of them.
@@ -163,6 +180,11 @@ pub fn Board.slip(edit self, pull: Pull, jolts: [Jolt]) {
     if pull.abs() + jolts[pin.hole] > pin.friction + 90 and is_free(@pressed, pin.hole, next) {
       @pins[pin.hole].depth != pin.depth
     }
+  }
+
+  // Between those limits, it's the stuck neighbors that decide.
+  claim every pin in old @pins {
+    (@pins[pin.hole] != pin) == is_released(old @pins, pin.hole, @pressed, pull, jolts)
   }
 
   spares = @pins.map(pin => pull.abs() + jolts[pin.hole] - pin.friction)

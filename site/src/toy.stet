@@ -1,5 +1,5 @@
 // The board on its stand, and all that's being done to it. Time passes in ticks, 60 to a second.
-import ./board { Board, Pin, Side, is_free }
+import ./board { Board, Pin, Side, is_free, is_released }
 import ./forces { Tap, Tilt, pull_at }
 import ./hand { Hand, Stroke }
 import ./holes { Hole }
@@ -119,6 +119,14 @@ pub fn Toy.tick(edit self) {
     is_loose = pull_at(@tilt).abs() + jolts[pin.hole] > pin.friction + 90
     if old @is_undisturbed(pin.hole) and is_loose and is_free(@board.pressed, pin.hole, next) {
       @board.pins[pin.hole].depth != pin.depth
+    }
+  }
+
+  // Between those limits, it's the stuck neighbors that decide.
+  claim every pin in old @board.pins {
+    if old @is_undisturbed(pin.hole) {
+      (@board.pins[pin.hole] != pin)
+        == is_released(old @board.pins, pin.hole, @board.pressed, pull_at(@tilt), jolts)
     }
   }
 
