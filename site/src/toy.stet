@@ -1,9 +1,11 @@
 // The board on its stand, and all that's being done to it. Time passes in ticks, 60 to a second.
-import ./board { Board, Pin, Side, is_free, is_released }
+import ./board { Board, Jolt, Pin, Side, is_free, is_released }
 import ./forces { Tap, Tilt, pull_at }
 import ./hand { Hand, Stroke }
-import ./holes { Hole }
+import ./holes { Hole, hole_count }
 import ./point { Point }
+
+const no_jolts = List.filled(hole_count, Jolt(0))
 
 pub type Toy {
   pub readonly board: Board,
@@ -15,12 +17,20 @@ pub type Toy {
   queue: List<Stroke> = [],
   // How many pins moved in the last tick.
   pub readonly moved_count: Int = 0,
+  // Whether the last tick left every pin where it was, and no object has been in since.
+  is_settled: Bool = true,
 }
   // The object that the board keeps its pins out of is the one in the hand, where it is now.
   claim if @hand is some(held) { @board.pressed == held.solid() }
   // An object that has been taken away holds no pin.
   claim if @hand is none {
     every reach in @board.pressed.reach { reach == 0 }
+  }
+  // The page stops its clock at rest, which must never leave a pin hanging that ought to fall.
+  claim if @is_settled {
+    every pin in @board.pins {
+      not is_released(@board.pins, pin.hole, @board.pressed, pull_at(@tilt), no_jolts)
+    }
   }
   // Nothing swaps in a board that has other pins.
   claim every method {
@@ -42,9 +52,7 @@ spec fn is_only_pushed(before: Pin, after: Pin, hand: Hand?) -> Bool {
 pub fn Toy.new(seed: u32) -> Toy { Toy { board: Board(forces.frictions(seed)) } }
 
 // Whether another tick would change nothing.
-pub fn Toy.is_at_rest(self) -> Bool {
-  @is_left_alone() and @tilt == @wanted_tilt and @moved_count == 0
-}
+pub fn Toy.is_at_rest(self) -> Bool { @is_left_alone() and @tilt == @wanted_tilt and @is_settled }
 
 fn Toy.is_left_alone(self) -> Bool { @hand is none and @queue.is_empty() and @taps.is_empty() }
 
@@ -130,6 +138,9 @@ pub fn Toy.tick(edit self) {
     }
   }
 
+  // A toy that's at rest loses nothing by not ticking.
+  claim if old @is_at_rest() { @board.pins == old @board.pins and @is_at_rest() }
+
   // With no object and no tap, a pin only moves if the tilt's pull is more than its friction.
   claim if old @is_left_alone() {
     every pin in old @board.pins {
@@ -145,6 +156,7 @@ pub fn Toy.tick(edit self) {
   for edit tap in @taps { tap.age += 1 }
   @taps.retain(tap => not tap.is_spent())
   @moved_count = @board.pins.count(pin => pin.depth != before[pin.hole])
+  @is_settled = @moved_count == 0 and @hand is none
 }
 
 fn Toy.start_next_stroke(edit self) {
@@ -173,6 +185,7 @@ fn Toy.hurry(edit self) {
 }
 
 fn Toy.move_hand(edit self) {
+  claim if @hand is none { @board.pins == old @board.pins }
   claim @hand is none or @hand?.stroke.side == old @hand?.stroke.side
   claim every pin in old @board.pins { is_only_pushed(pin, @board.pins[pin.hole], old @hand) }
   claim every pin in old @board.pins {
@@ -193,6 +206,7 @@ fn Toy.move_hand(edit self) {
 
 fn Toy.move_to(edit self, take next: Hand) {
   @board.press(next.solid())
+  @is_settled = false
   @hand = if next.is_clear() { none } else { next }
 }
 

@@ -100,6 +100,17 @@ test "an object that's been taken away holds no pin, even if its mould is too hi
   expect toy.board.pins.all(pin => pin.friction >= 776 or pin.depth == 0)
 }
 
+test "pins fall when an object is taken away by a routine that has no strokes" {
+  var toy = full_board()
+  toy.grab(slab())
+  toy.lean(-60)
+  run(edit toy, 40)
+  expect toy.moved_count == 0 and toy.board.standing_count() == 7200
+  toy.perform([])
+  settle(edit toy)
+  expect toy.board.pins.all(pin => pin.friction >= 776 or pin.depth == 0)
+}
+
 test "one tap crumbles a relief unevenly, and more so near the tap" {
   var toy = full_board()
   toy.tap(point(-48.0, 0.0), 1)
