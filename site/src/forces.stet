@@ -47,6 +47,7 @@ const ring_ticks = 44
 
 pub data Tap { place: Point, seed: u32, age: Size = 0 }
 
+pub fn Tap.aged(self) -> Tap { Tap { ..self, age: @age + 1 } }
 pub fn Tap.is_spent(self) -> Bool { @age >= ring_ticks }
 
 // How hard the ring is shaking a place now. It's weaker further from where the board was tapped.
@@ -58,6 +59,12 @@ pub fn Tap.strength_at(self, place: Point) -> F64 {
 
 // Every tap rattles some patches harder than others, and never the same ones.
 pub fn jolts(taps: [Tap]) -> List<Jolt> {
+  // A pin is only shaken while a tap's ring is passing it.
+  claim result.size == hole_count
+  claim every hole in 0..hole_count {
+    result[hole] == 0 or any tap in taps { tap.strength_at(position(hole)) != 0.0 }
+  }
+
   var all = List.filled(hole_count, Jolt(0))
   for tap in taps {
     rattle = perlin.Noise { grid_spacing: 7.0, seed: tap.seed }

@@ -28,3 +28,20 @@ test "a tap isn't spent until its ring has crossed the whole board" {
   expect tap.is_spent() and jolts([tap]).all(jolt => jolt == 0)
   expect any age in 0..ring_ticks { jolts([Tap { ..tap, age }])[hole_count - 1] > 0 }
 }
+
+test "a tap lasts for 44 ticks, and its ring stays round the same place" {
+  var tap = Tap { place: point(3.0, 4.0), seed: 9 }
+  for _ in 0..44 {
+    expect not tap.is_spent()
+    tap = tap.aged()
+  }
+
+  expect tap.is_spent() and (tap.place, tap.seed) == (point(3.0, 4.0), 9)
+}
+
+test "two taps at once shake each pin as hard as the harder of them" (x: i8, age: u8) {
+  first = Tap { place: point(F64(x), 0.0), seed: 1, age: age % 44 }
+  second = Tap { place: point(0.0, 38.0), seed: 2, age: 10 }
+  (alone, other, both) = (jolts([first]), jolts([second]), jolts([first, second]))
+  expect every hole in 0..hole_count { both[hole] == max(alone[hole], other[hole]) }
+}

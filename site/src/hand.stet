@@ -32,7 +32,9 @@ pub fn Hand.is_clear(self) -> Bool { @phase == :withdrawing and @sunk == 0 }
 // Where the hand goes in the next tick. No step is longer than a pitch, so that a fast drag can't
 // jump over a pin.
 pub fn Hand.next_steps(self) -> List<Hand> {
-  claim every step in result { step.phase == result[0].phase and step.sunk == result[0].sunk }
+  claim every step in result {
+    step.phase == result[0].phase and step.sunk == result[0].sunk
+  }
 
   // It's the same object all the way, from the same side. Only its place and its depth change.
   claim every step in result {

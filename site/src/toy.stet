@@ -39,6 +39,9 @@ pub type Toy {
   // Leaning, tapping, dragging and letting go move nothing until time passes.
   claim every pub method except [tick, grab, perform] { @board.pins == old @board.pins }
   claim every pub method except [tick] { @tilt == old @tilt }
+  // The board is never tilted or shaken unless the player has asked for it.
+  claim every method except [lean] { @wanted_tilt == old @wanted_tilt }
+  claim every method except [tap, tick] { identical(@taps, old @taps) }
   // A new press completes the stroke before it, which can only push pins away from its own side.
   claim every pub method except [tick] {
     every pin in old @board.pins { is_only_pushed(pin, @board.pins[pin.hole], old @hand) }
@@ -79,9 +82,18 @@ pub fn Toy.perform(edit self, take strokes: List<Stroke>) {
   @start_next_stroke()
 }
 
-pub fn Toy.lean(edit self, tilt: Tilt) { @wanted_tilt = tilt }
+pub fn Toy.lean(edit self, tilt: Tilt) {
+  claim identical(self, Toy { ..old self, wanted_tilt: tilt })
 
-pub fn Toy.tap(edit self, place: Point, seed: u32) { @taps.push(Tap { place, seed }) }
+  @wanted_tilt = tilt
+}
+
+pub fn Toy.tap(edit self, place: Point, seed: u32) {
+  claim identical(@taps, old @taps + [Tap { place, seed, age: 0 }])
+  claim identical(self, Toy { ..old self, taps: @taps })
+
+  @taps.push(Tap { place, seed })
+}
 
 // The hand that moves in the next tick. If it's free, it takes up the first stroke that's waiting.
 spec fn Toy.working_hand(self) -> Hand? {
@@ -148,13 +160,24 @@ pub fn Toy.tick(edit self) {
     }
   }
 
+  // The board swings toward the tilt that was asked for, and never past it.
+  claim min(old @tilt, @wanted_tilt) <= @tilt <= max(old @tilt, @wanted_tilt)
+  claim @tilt == @wanted_tilt or @tilt != old @tilt
+
+  // Every tap goes on, a tick older, until it's spent. No other appears.
+  claim every tap in old @taps {
+    tap.aged().is_spent() or any now in @taps { identical(now, tap.aged()) }
+  }
+  claim every now in @taps {
+    not now.is_spent() and any tap in old @taps { identical(now, tap.aged()) }
+  }
+
   before = @board.pins.map(pin => pin.depth)
   @start_next_stroke()
   @move_hand()
   @tilt = next_tilt(@tilt, @wanted_tilt)
   @board.slip(pull_at(@tilt), forces.jolts(@taps))
-  for edit tap in @taps { tap.age += 1 }
-  @taps.retain(tap => not tap.is_spent())
+  @taps = @taps.map(tap => tap.aged()).filter(tap => not tap.is_spent())
   @moved_count = @board.pins.count(pin => pin.depth != before[pin.hole])
   @is_settled = @moved_count == 0 and @hand is none
 }
