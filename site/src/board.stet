@@ -56,7 +56,7 @@ spec fn surface(solid: Solid, hole: Hole) -> Int {
   if solid.side == :back { solid.reach[hole] } else { travel - solid.reach[hole] }
 }
 
-spec fn is_inside(pin: Pin, solid: Solid) -> Bool {
+pub spec fn is_inside(pin: Pin, solid: Solid) -> Bool {
   if solid.side == :back {
     pin.depth < surface(solid, pin.hole)
   } else {

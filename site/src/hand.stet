@@ -32,6 +32,17 @@ pub fn Hand.is_clear(self) -> Bool { @phase == :withdrawing and @sunk == 0 }
 // Where the hand goes in the next tick. No step is longer than a pitch, so that a fast drag can't
 // jump over a pin.
 pub fn Hand.next_steps(self) -> List<Hand> {
+  // The object stays in while it's held, and only comes out once it has made a whole print.
+  claim not result.is_empty()
+  claim every step in result {
+    step.phase == @phase
+      or (@phase == :finishing and @sunk == travel and step.phase == :withdrawing)
+  }
+
+  claim every step in result {
+    if step.phase == :withdrawing { step.sunk < max(@sunk, 1) }
+  }
+
   claim every step in result {
     step.phase == result[0].phase and step.sunk == result[0].sunk
   }

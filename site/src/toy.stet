@@ -1,5 +1,5 @@
 // The board on its stand, and all that's being done to it. Time passes in ticks, 60 to a second.
-import ./board { Board, Jolt, Pin, Side, is_free, is_released }
+import ./board { Board, Jolt, Pin, Side, is_free, is_inside, is_released }
 import ./forces { Tap, Tilt, pull_at }
 import ./hand { Hand, Stroke }
 import ./holes { Hole, hole_count }
@@ -61,22 +61,42 @@ fn Toy.is_left_alone(self) -> Bool { @hand is none and @queue.is_empty() and @ta
 
 // Starts to press an object, which stays in until `let_go`.
 pub fn Toy.grab(edit self, take stroke: Stroke) {
+  claim identical(@hand, some(Hand { stroke, phase: :holding, sunk: 0 })) and @queue.is_empty()
+
   @hurry()
   @move_to(Hand { stroke, phase: :holding })
 }
 
 pub fn Toy.drag(edit self, aim: Point) {
+  claim if old @hand is some(held) and held.phase == :holding {
+    identical(@hand, some(Hand { ..held, stroke: Stroke { ..held.stroke, aim } }))
+  } else {
+    identical(self, old self)
+  }
+
   if @hand is some(held) and held.phase == :holding {
     @move_to(Hand { ..held, stroke: Stroke { ..held.stroke, aim } })
   }
 }
 
 pub fn Toy.let_go(edit self) {
+  claim if old @hand is some(held) and held.phase == :holding {
+    identical(@hand, some(Hand { ..held, phase: :finishing }))
+  } else {
+    identical(self, old self)
+  }
+
   if @hand is some(held) and held.phase == :holding { @move_to(Hand { ..held, phase: :finishing }) }
 }
 
 // Has the hand make these strokes by itself, one after another.
 pub fn Toy.perform(edit self, take strokes: List<Stroke>) {
+  claim if strokes.first() is some(stroke) {
+    identical(@hand, some(Hand { stroke, phase: :finishing, sunk: 0 })) and identical(@queue[..], strokes[1..])
+  } else {
+    @hand is none and @queue.is_empty()
+  }
+
   @hurry()
   @queue = strokes
   @start_next_stroke()
@@ -108,6 +128,11 @@ spec fn passes_by(hand: Hand?, board: Board, hole: Hole) -> Bool {
 }
 
 spec fn Toy.is_undisturbed(self, hole: Hole) -> Bool { passes_by(@working_hand(), @board, hole) }
+
+spec fn after_steps(hand: Hand?) -> Hand? {
+  last = try hand?.next_steps().last()
+  if last.phase == :withdrawing and last.sunk == 0 { none } else { last }
+}
 
 pub fn Toy.tick(edit self) {
   spec jolts = forces.jolts(old @taps)
@@ -160,6 +185,25 @@ pub fn Toy.tick(edit self) {
     }
   }
 
+  // The hand ends at its last step, and it's only emptied once the object is right out.
+  claim identical(@hand, after_steps(old @working_hand()))
+
+  // Waiting strokes are taken in order, and only by a hand that's free.
+  claim if old @hand is none and not old @queue.is_empty() {
+    identical(@queue[..], (old @queue)[1..])
+  } else {
+    identical(@queue, old @queue)
+  }
+
+  // The object goes through no pin on its way, so the stuck ones keep the whole of its wake.
+  claim if old @working_hand() is some(held) {
+    every pin in @board.pins {
+      if pull_at(@tilt).abs() + jolts[pin.hole] <= pin.friction {
+        every step in held.next_steps() { not is_inside(pin, step.solid()) }
+      }
+    }
+  }
+
   // The board swings toward the tilt that was asked for, and never past it.
   claim min(old @tilt, @wanted_tilt) <= @tilt <= max(old @tilt, @wanted_tilt)
   claim @tilt == @wanted_tilt or @tilt != old @tilt
@@ -208,6 +252,12 @@ fn Toy.hurry(edit self) {
 }
 
 fn Toy.move_hand(edit self) {
+  claim identical(@hand, after_steps(old @hand))
+  claim if old @hand is some(held) {
+    every pin in @board.pins {
+      every step in held.next_steps() { not is_inside(pin, step.solid()) }
+    }
+  }
   claim if @hand is none { @board.pins == old @board.pins }
   claim @hand is none or @hand?.stroke.side == old @hand?.stroke.side
   claim every pin in old @board.pins { is_only_pushed(pin, @board.pins[pin.hole], old @hand) }
@@ -216,7 +266,10 @@ fn Toy.move_hand(edit self) {
   }
 
   steps = @hand?.next_steps() else return
-  for step in steps {
+  for done, step in steps {
+    invariant every pin in @board.pins {
+      every i in 0..done { not is_inside(pin, steps[i].solid()) }
+    }
     invariant @hand is none or @hand?.stroke.side == old @hand?.stroke.side
     invariant every pin in old @board.pins { is_only_pushed(pin, @board.pins[pin.hole], old @hand) }
     invariant every pin in old @board.pins {
