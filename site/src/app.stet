@@ -11,6 +11,11 @@ import ./play
 import ./speaker
 import ./stage { Stage }
 import ./stand { Stand }
+import ./toy { Toy }
+
+// A Toy's claims can't stop a control from swapping in a new toy or ticking it, so these do.
+claim never uses Toy.new except [play.opening_toy]
+claim never uses Toy.tick except [play.opening_toy, play.keep_time]
 
 view Page() {
   <main

@@ -92,7 +92,8 @@ pub fn Toy.let_go(edit self) {
 // Has the hand make these strokes by itself, one after another.
 pub fn Toy.perform(edit self, take strokes: List<Stroke>) {
   claim if strokes.first() is some(stroke) {
-    identical(@hand, some(Hand { stroke, phase: :finishing, sunk: 0 })) and identical(@queue[..], strokes[1..])
+    identical(@hand, some(Hand { stroke, phase: :finishing, sunk: 0 }))
+      and identical(@queue[..], strokes[1..])
   } else {
     @hand is none and @queue.is_empty()
   }
@@ -212,6 +213,7 @@ pub fn Toy.tick(edit self) {
   claim every tap in old @taps {
     tap.aged().is_spent() or any now in @taps { identical(now, tap.aged()) }
   }
+
   claim every now in @taps {
     not now.is_spent() and any tap in old @taps { identical(now, tap.aged()) }
   }
@@ -258,6 +260,7 @@ fn Toy.move_hand(edit self) {
       every step in held.next_steps() { not is_inside(pin, step.solid()) }
     }
   }
+
   claim if @hand is none { @board.pins == old @board.pins }
   claim @hand is none or @hand?.stroke.side == old @hand?.stroke.side
   claim every pin in old @board.pins { is_only_pushed(pin, @board.pins[pin.hole], old @hand) }
@@ -270,6 +273,7 @@ fn Toy.move_hand(edit self) {
     invariant every pin in @board.pins {
       every i in 0..done { not is_inside(pin, steps[i].solid()) }
     }
+
     invariant @hand is none or @hand?.stroke.side == old @hand?.stroke.side
     invariant every pin in old @board.pins { is_only_pushed(pin, @board.pins[pin.hole], old @hand) }
     invariant every pin in old @board.pins {
