@@ -1,3 +1,4 @@
+import random
 import ./holes { columns }
 
 // This hole is well away from the edges.
@@ -107,3 +108,45 @@ test "falling pins come to rest on an object that's held against either side" {
   for _ in 0..15 { board.slip(-1000, calm()) }
   expect (board.pins[middle].depth, board.standing_count()) == (41, 1)
 }
+
+// The claims say which pins move and which way. This works out how far, from each pin's neighbors.
+test "on an uneven board, each pin is dragged and slips as far as its forces say" (
+  seed: u32,
+  steps: [(Side, Pull); 3],
+) {
+  var rng = random.new(seed)
+  var board = Board(List.filled_by(hole_count, _ => Friction(200 + rng.below(801))))
+  for (side, pull) in steps {
+    reach =
+      List.filled_by(hole_count, _ => Depth(if rng.below(4) == 0 { rng.below(101) } else { 0 }))
+    jolts =
+      List.filled_by(hole_count, _ => Jolt(if rng.below(2) == 0 { rng.below(2001) } else { 0 }))
+
+    // These are measured from the object's side.
+    was = board.pins.map(pin => out_from(side, pin))
+    board.press(Solid { side, reach })
+    for pin in board.pins {
+      pushed = around(pin.hole).sum(other => max(reach[other] - was[other], 0))
+      dragged = min(was[pin.hole] + 30 * pushed / pin.friction, 100)
+      expect out_from(side, pin)
+        == if was[pin.hole] < reach[pin.hole] { reach[pin.hole] } else { dragged }
+    }
+
+    pressed = copy board.pins
+    board.slip(pull, jolts)
+    for pin in pressed {
+      stuck = around(pin.hole).count(other => pull.abs() + jolts[other] <= pressed[other].friction)
+      spare = pull.abs() + jolts[pin.hole] - pin.friction - 15 * stuck
+      way = if spare > 0 { 1 + spare / 110 } else { 0 }
+      is_away = (pull > 0) == (side == :back)
+      wanted = out_from(side, pin) + if is_away { way } else { -way }
+      expect out_from(side, board.pins[pin.hole]) == wanted.clamp(reach[pin.hole], 100)
+    }
+  }
+}
+
+fn out_from(side: Side, pin: Pin) -> Int {
+  if side == :back { pin.depth } else { 100 - pin.depth }
+}
+
+fn around(hole: Hole) -> List<Hole> { neighbors(hole).filter(other => other != hole) }

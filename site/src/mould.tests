@@ -30,3 +30,32 @@ test "a mould can be moved, resized and turned clockwise" {
   expect reach_at(quarter_turn, 100, 0.0, 10.4) == 76
     and reach_at(quarter_turn, 100, 0.0, -10.4) == 24
 }
+
+type Offset = Int where -60 <= it <= 60
+type Percent = Int where 50 <= it <= 200
+type Degrees = Int where -360 <= it <= 360
+
+// The mould isn't square, as letters' aren't, and it slopes both ways, so a flip would show.
+test "a slope's reach is its formula's in every pose, and nothing beyond its edges" (
+  x: Offset,
+  y: Offset,
+  percent: Percent,
+  degrees: Degrees,
+  sunk: Depth,
+) {
+  heights = List.filled_by(60 * 20, i => 0.1 + F64(i % 60) / 100.0 + F64(i / 60) / 80.0)
+  pose = Pose { place: point(F64(x), F64(y)), size: F64(percent) / 100.0, degrees: F64(degrees) }
+  reach = Mould { width: 60, height: 20, heights, span: 30.0 }.reach(pose, sunk)
+  (sine, cosine) = (pose.degrees.to_radians().sin(), pose.degrees.to_radians().cos())
+  for hole in 0..hole_count {
+    // There are two cells to a pitch, and they're counted from the top left.
+    offset = (position(hole) - pose.place) * (2.0 / pose.size)
+    column = 29.5 + offset.x * cosine + offset.y * sine
+    row = 9.5 - offset.x * sine + offset.y * cosine
+    if 0.0 <= column <= 59.0 and 0.0 <= row <= 19.0 {
+      expect F64(reach[hole]).is_near(max(column + 1.25 * row + F64(sunk - 90), 0.0), 0.501)
+    }
+
+    if not (-1.0 < column < 60.0 and -1.0 < row < 20.0) { expect reach[hole] == 0 }
+  }
+}

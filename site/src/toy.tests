@@ -158,3 +158,30 @@ test "a toy that says it's at rest stays as it is" (moves: Moves) {
   toy.tick()
   expect toy.board.pins == pins
 }
+
+// How far a place is from the straight way between two others.
+fn distance_from_way(place: Point, from: Point, to: Point) -> F64 {
+  if from == to { return distance(place, from) }
+  along = (place - from).dot(to - from) / (to - from).length_squared()
+  distance(place, from.mix(to, along.clamp(0.0, 1.0)))
+}
+
+test "a stroke moves the pins along its way and none further off, even if the next hurries it" (
+  ends: [Offset; 4],
+  side: Side,
+  ticks: Ticks,
+) {
+  (from, to) = (point(F64(ends[0]), F64(ends[1])), point(F64(ends[2]), F64(ends[3])))
+  var toy = if side == :back { Toy(7) } else { full_board() }
+  (start, end) = if side == :back { (0, travel) } else { (travel, 0) }
+  toy.grab(puck(from, side: side))
+  run(edit toy, 10)
+  toy.drag(to)
+  run(edit toy, ticks)
+  toy.grab(puck(point(0.0, 0.0)))
+  for pin in toy.board.pins {
+    away = distance_from_way(position(pin.hole), from, to)
+    if away < 5.7 { expect pin.depth == end }
+    if away > 7.3 { expect pin.depth == start }
+  }
+}
