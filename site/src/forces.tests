@@ -1,4 +1,4 @@
-import ./holes { hole_near }
+import ./holes { columns, hole_near }
 import ./point { point }
 
 test "gravity's pull is the sine of the tilt" {
@@ -12,6 +12,27 @@ test "gravity's pull is the sine of the tilt" {
 test "the steepest tilt frees most of the pins, but not all" {
   stubborn = frictions(each(1, 2, 3)).count(friction => friction >= pull_at(max_tilt))
   expect 20 < stubborn < 500
+}
+
+// How much friction differs, in all, between pins that are this many holes apart.
+fn difference(all: [Friction], apart: Int) -> Int {
+  List.filled_by(hole_count, hole => (all[hole] - all[(hole + apart) % hole_count]).abs()).sum()
+}
+
+test "each pin has its own friction, but it's more like its neighbor's than a distant pin's" {
+  all = frictions(each(1, 2, 3))
+  (near, far) = (difference(all, 1), difference(all, 20 * columns + 30))
+  expect near > 80 * hole_count and near < far * 4 / 5
+}
+
+test "a tap rattles some patches much harder than others, and the next tap picks other ones" {
+  tap = Tap { place: point(0.0, 0.0), seed: each(1, 2, 3), age: 8 }
+  (first, next) = (jolts([tap]), jolts([Tap { ..tap, seed: tap.seed + 1 }]))
+  ring = List
+    .filled_by(hole_count, hole => hole)
+    .filter(hole => position(hole).length().is_near(20.0, 0.5))
+  expect ring.any(hole => first[hole] < 850) and ring.any(hole => first[hole] > 1250)
+  expect ring.count(hole => (first[hole] - next[hole]).abs() > 100) > ring.size / 2
 }
 
 test "a tap reaches near pins first, and shakes them harder" {
