@@ -46,6 +46,16 @@ pub fn standing(tab: BrowserTab) -> Int {
   tab.texts(css("#standing strong"))[0].replace(",", "").to_int() else panic("it isn't a number")
 }
 
+// The depth of each pin in the cutaway's row, from left to right.
+pub fn row_depths(tab: BrowserTab) -> List<Int> {
+  path = tab.attribute(css(".heads"), "d") else panic("the cutaway has a path for the heads")
+  path.split('M').list()[1..].map(head => {
+    -(head.replace("v0", "").words().list()[1].to_int() else panic("it isn't a number"))
+  })
+}
+
+pub fn is_object_in(tab: BrowserTab) -> Bool { tab.attribute(css(".object"), "d") != "" }
+
 // The average color of a patch about a pin wide, where a pin at this place and depth is drawn.
 pub fn color_near(tab: BrowserTab, x: F64, y: F64, depth: Depth, tilt: Tilt = 0) -> TestColor {
   pixel = pixel_of(tab, point(x, y), depth: depth, tilt: tilt)

@@ -19,6 +19,21 @@ test "the arrow keys aim, and drag the object while Space is held" {
   expect not looks_raised(tab, 12.0, 0.0) and not looks_raised(tab, 34.0, -10.0)
 }
 
+test "the left and down arrows aim too, but not with Ctrl held" {
+  set_time_limit(2m)
+  tab = open_board()
+  tab.click("Fingertip")
+  tab.focus(css(canvas))
+  for _ in 0..5 {
+    for key in ["left", "down", "ctrl+down"] { tab.press(key) }
+  }
+
+  tab.press("space")
+  wait(600ms)
+  expect tab.has_text(css("figcaption"), "Row 50 of")
+  expect looks_raised(tab, -10.0, 10.0) and not looks_raised(tab, 10.0, 10.0)
+}
+
 test "the keyboard's object is let go when the focus leaves, but the mouse's isn't" {
   set_time_limit(2m)
   tab = open_board()

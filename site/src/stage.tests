@@ -19,6 +19,21 @@ test "hovering marks where the print would go without moving a pin, until the po
   expect not looks_amber(tab, 20.0, -12.0)
 }
 
+test "an object that's held is marked if it's in front, and not if it's behind" {
+  set_time_limit(2m)
+  tab = open_board()
+  for (side, depth) in [("In front", 100), ("Behind", 0)] {
+    tab.click(side)
+    point_at(tab, 20.0, 0.0, depth: depth)
+    tab.pointer_down()
+    wait(400ms)
+    wall = color_near(tab, 20.0, -12.0, 100 - depth)
+    expect (wall.r > wall.b + 30) == (side == "In front")
+    tab.pointer_up()
+    wait(400ms)
+  }
+}
+
 test "a new print isn't covered by marks when the mouse trembles" {
   set_time_limit(2m)
   tab = open_board()
