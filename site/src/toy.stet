@@ -36,7 +36,7 @@ pub type Toy {
   claim every method {
     every pin in old @board.pins { @board.pins[pin.hole].friction == pin.friction }
   }
-  // Leaning, tapping, dragging and letting go move nothing until time passes.
+  // Leaning, tapping, dragging and letting go move no pin, and don't swing the board, until a tick.
   claim every pub method except [tick, grab, perform] { @board.pins == old @board.pins }
   claim every pub method except [tick] { @tilt == old @tilt }
   // The board is never tilted or shaken unless the player has asked for it.
@@ -47,15 +47,27 @@ pub type Toy {
     every pin in old @board.pins { is_only_pushed(pin, @board.pins[pin.hole], old @hand) }
   }
 
+// Whether a pin has stayed, or gone away from the hand's side. An empty hand pushes nothing.
 spec fn is_only_pushed(before: Pin, after: Pin, hand: Hand?) -> Bool {
   held = hand else return after == before
   if held.stroke.side == :back { after.depth >= before.depth } else { after.depth <= before.depth }
 }
 
-pub fn Toy.new(seed: u32) -> Toy { Toy { board: Board(forces.frictions(seed)) } }
+pub fn Toy.new(seed: u32) -> Toy {
+  claim result.is_at_rest() and result.tilt == 0
+  claim every pin in result.board.pins { pin.depth == 0 }
+
+  Toy { board: Board(forces.frictions(seed)) }
+}
 
 // Whether another tick would change nothing.
-pub fn Toy.is_at_rest(self) -> Bool { @is_left_alone() and @tilt == @wanted_tilt and @is_settled }
+pub fn Toy.is_at_rest(self) -> Bool {
+  // The clock never stops on a press, a tap or a swing that's under way.
+  claim if result { @hand is none and @queue.is_empty() and @taps.is_empty() }
+  claim if result { @tilt == @wanted_tilt }
+
+  @is_left_alone() and @tilt == @wanted_tilt and @is_settled
+}
 
 fn Toy.is_left_alone(self) -> Bool { @hand is none and @queue.is_empty() and @taps.is_empty() }
 
@@ -253,6 +265,7 @@ fn Toy.hurry(edit self) {
   }
 }
 
+// Its claims are the object's half of `tick`'s, and `Board.slip` has the other half.
 fn Toy.move_hand(edit self) {
   claim identical(@hand, after_steps(old @hand))
   claim if old @hand is some(held) {
