@@ -1,5 +1,8 @@
 import test_tabs { css, wait }
-import ./helpers { canvas, is_object_in, open_board, pixel_of, point_at, press_at, row_depths }
+import ./frame
+import ./helpers {
+  canvas, is_object_in, open_board, pixel_of, point_at, press_at, row_depths, standing,
+}
 import ./point { point }
 
 with test_tabs
@@ -81,4 +84,43 @@ test "an object is let go when the window loses the focus" {
   tab.show()
   wait(400ms)
   expect not is_object_in(tab)
+}
+
+test "a click on the frame taps, even when the object would come from in front" {
+  set_time_limit(2m)
+  tab = open_board()
+  press_at(tab, 30.0, 0.0)
+  whole = standing(tab)
+  tab.click("In front")
+  point_at(tab, 50.5, 0.0)
+  tab.pointer_down()
+  wait(300ms)
+  expect not is_object_in(tab)
+  tab.pointer_up()
+  wait(900ms)
+  expect standing(tab) < whole
+}
+
+test "a click on pins that stand out over the frame isn't a tap" {
+  set_time_limit(2m)
+  tab = open_board()
+  tab.click("Roll all out")
+  wait(1s)
+  press_at(tab, 47.0, 0.0, depth: 100)
+  expect row_depths(tab).all(depth => depth == 100)
+}
+
+test "a click on the edge of a tilted frame taps" {
+  set_time_limit(2m)
+  tab = open_board()
+  tab.type("Tilt", "25")
+  wait(2s)
+  fallen = standing(tab)
+  edge = Camera(25).project(point(0.0, -frame.outer_corner.y), -frame.thickness / 2.0)
+  scale = tab.bounding_box(css(canvas)).width / picture_width
+  tab.point_at(css(canvas), edge.x * scale, edge.y * scale)
+  tab.pointer_down()
+  tab.pointer_up()
+  wait(900ms)
+  expect standing(tab) > fallen + 2000
 }
