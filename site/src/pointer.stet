@@ -1,9 +1,8 @@
 // What a mouse, a pen or a finger does on the picture of the board.
-import ./board { travel }
-import ./camera { Camera, head_height, picture_width }
+import ./aiming { Target, aim_at, target_at }
+import ./camera { Camera, picture_width }
 import ./choice
 import ./forces { Tilt }
-import ./frame { inner_corner, is_within, kept_in_frame, outer_corner }
 import ./play
 import ./point { Point, distance, point }
 
@@ -26,19 +25,15 @@ pub var is_on_frame = false
 
 fn spot_of(event: PointerEvent) -> Point { point(event.x, event.y) * (picture_width / event.width) }
 
-// An object is aimed at the pins that it will meet first, which are those at the stop on its side.
 fn place_of(event: PointerEvent) -> Point {
-  height = head_height(if choice.side == :back { 0 } else { travel })
-  Camera(play.toy.tilt).place_under(spot_of(event), height)
+  aim_at(Camera(play.toy.tilt), spot_of(event), choice.side)
 }
 
-fn place_on_frame(event: PointerEvent) -> Point {
-  Camera(play.toy.tilt).place_under(spot_of(event), 0.0)
+fn target_of(event: PointerEvent) -> Target? {
+  target_at(Camera(play.toy.tilt), spot_of(event), play.toy.board.pins, choice.side)
 }
 
-fn is_over_pins(event: PointerEvent) -> Bool {
-  is_within(place_of(event), inner_corner) or is_within(place_on_frame(event), inner_corner)
-}
+fn is_over_pins(event: PointerEvent) -> Bool { target_of(event)?.part == :pins }
 
 pub fn down(event: PointerEvent) {
   if event.button == right_button { tap_if_on_board(event) }
@@ -48,13 +43,13 @@ pub fn down(event: PointerEvent) {
       @tilter = Tilter { id: event.id, from_y: event.y, from_tilt: play.toy.wanted_tilt }
     }
   } else {
-    play.grab(:pointer(event.id), kept_in_frame(place_of(event)))
+    play.grab(:pointer(event.id), place_of(event))
   }
 }
 
 pub fn move(event: PointerEvent) {
   @is_on_frame = play.holder is none and (@tilter is not none or not is_over_pins(event))
-  place = kept_in_frame(place_of(event))
+  place = place_of(event)
   if @is_on_frame {
     play.hover(none)
   } else if not is_on_fresh_print(place) {
@@ -93,8 +88,7 @@ pub fn cancel(event: PointerEvent) {
 }
 
 fn tap_if_on_board(event: PointerEvent) {
-  place = place_on_frame(event)
-  if is_within(place, outer_corner) { play.tap(place) }
+  if target_of(event) is some(target) { play.tap(target.place) }
 }
 
 // A button that's let go in another window may never be reported.
