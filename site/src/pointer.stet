@@ -30,7 +30,7 @@ fn place_of(event: PointerEvent) -> Point {
 }
 
 fn target_of(event: PointerEvent) -> Target? {
-  target_at(Camera(play.toy.tilt), spot_of(event), play.toy.board.pins, choice.side)
+  target_at(Camera(play.toy.tilt), spot_of(event), play.toy.board.pins)
 }
 
 fn is_over_pins(event: PointerEvent) -> Bool { target_of(event)?.part == :pins }
