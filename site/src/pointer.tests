@@ -124,3 +124,17 @@ test "a click on the edge of a tilted frame taps" {
   wait(900ms)
   expect standing(tab) > fallen + 2000
 }
+
+test "a drag along the frame isn't a tap" {
+  set_time_limit(2m)
+  tab = open_board()
+  press_at(tab, 0.0, -15.0)
+  whole = standing(tab)
+  rail = pixel_of(tab, point(0.0, -35.5))
+  tab.point_at(css(canvas), rail.x, rail.y)
+  tab.pointer_down()
+  tab.point_at(css(canvas), rail.x + 150.0, rail.y)
+  tab.pointer_up()
+  wait(900ms)
+  expect standing(tab) == whole
+}
