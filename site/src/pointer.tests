@@ -3,7 +3,7 @@ import ./frame
 import ./helpers {
   canvas, is_object_in, open_board, pixel_of, point_at, press_at, row_depths, standing,
 }
-import ./point { point }
+import ./point { point, turned }
 
 with test_tabs
 
@@ -137,4 +137,24 @@ test "a drag along the frame isn't a tap" {
   tab.pointer_up()
   wait(900ms)
   expect standing(tab) == whole
+}
+
+test "a press on the frame is a tap if it only trembles, and not if it's dragged in any direction" {
+  set_time_limit(2m)
+  tab = open_board()
+  tab.click("Roll all out")
+  wait(1s)
+  rail = pixel_of(tab, point(-51.5, 0.0))
+  for (pixels, is_tap) in [(8.0, false), (3.0, true)] {
+    for eighth in 0..8 {
+      to = rail + turned(point(pixels, 0.0), F64(45 * eighth).to_radians())
+      before = row_depths(tab)
+      tab.point_at(css(canvas), rail.x, rail.y)
+      tab.pointer_down()
+      tab.point_at(css(canvas), to.x, to.y)
+      tab.pointer_up()
+      wait(if is_tap { 700ms } else { 200ms })
+      expect (row_depths(tab) != before) == is_tap
+    }
+  }
 }
