@@ -8,14 +8,14 @@ import ./point { Point, distance, point }
 
 const right_button = 2
 
-// A press on the frame is a tap, unless it goes further than this many pixels up or down.
+// A press on the frame is a tap, unless it goes further than this many pixels.
 const tap_slack = 5.0
 
 // How far the board would tilt for a drag from the top of the picture to the bottom.
 const degrees_per_height = 200.0
 
 // A pointer that's holding the frame.
-data Tilter { id: Int, from_y: F64, from_tilt: Tilt, has_dragged: Bool = false }
+data Tilter { id: Int, from: Point, from_tilt: Tilt, has_dragged: Bool = false }
 
 // One pointer can press an object while another tilts the board.
 var tilter: Tilter? = none
@@ -23,7 +23,8 @@ var tilter: Tilter? = none
 // Whether the pointer would take hold of the frame, or already has.
 pub var is_on_frame = false
 
-fn spot_of(event: PointerEvent) -> Point { point(event.x, event.y) * (picture_width / event.width) }
+fn offset_of(event: PointerEvent) -> Point { point(event.x, event.y) }
+fn spot_of(event: PointerEvent) -> Point { offset_of(event) * (picture_width / event.width) }
 
 fn place_of(event: PointerEvent) -> Point {
   aim_at(Camera(play.toy.tilt), spot_of(event), choice.side)
@@ -40,7 +41,7 @@ pub fn down(event: PointerEvent) {
   if event.button != 0 { return }
   if not is_over_pins(event) {
     if @tilter is none {
-      @tilter = Tilter { id: event.id, from_y: event.y, from_tilt: play.toy.wanted_tilt }
+      @tilter = Tilter { id: event.id, from: offset_of(event), from_tilt: play.toy.wanted_tilt }
     }
   } else {
     play.grab(:pointer(event.id), place_of(event))
@@ -57,11 +58,11 @@ pub fn move(event: PointerEvent) {
   }
 
   if @tilter is some(held) and held.id == event.id {
-    way = event.y - held.from_y
-    if held.has_dragged or way.abs() > tap_slack {
+    way = offset_of(event) - held.from
+    if held.has_dragged or way.length() > tap_slack {
       @tilter = Tilter { ..held, has_dragged: true }
       play.lean(
-        held.from_tilt + (way / event.height * degrees_per_height).to_int_clamped(-180, 180)
+        held.from_tilt + (way.y / event.height * degrees_per_height).to_int_clamped(-180, 180)
       )
     }
   }
