@@ -158,3 +158,19 @@ test "a press on the frame is a tap if it only trembles, and not if it's dragged
     }
   }
 }
+
+test "swapping sides doesn't drag an object that's being held" {
+  set_time_limit(2m)
+  tab = open_board()
+  tab.type("Tilt", "-50")
+  tab.click("Fingertip")
+  wait(600ms)
+  middle = pixel_of(tab, point(0.0, 0.0), tilt: -50)
+  tab.point_at(css(canvas), middle.x, middle.y)
+  tab.pointer_down()
+  wait(300ms)
+  tab.press("f")
+  tab.point_at(css(canvas), middle.x + 1.0, middle.y)
+  wait(300ms)
+  expect tab.texts(css("figcaption")) == ["Row 38 of 75 from the side, front upward"]
+}
