@@ -1,8 +1,9 @@
-import test_tabs { css, wait }
+import test_tabs { BrowserTab, css, wait }
 import ./frame
 import ./helpers {
   canvas, is_object_in, open_board, pixel_of, point_at, press_at, row_depths, standing,
 }
+import ./keys
 import ./point { point, turned }
 
 with test_tabs
@@ -173,4 +174,31 @@ test "swapping sides doesn't drag an object that's being held" {
   tab.point_at(css(canvas), middle.x + 1.0, middle.y)
   wait(300ms)
   expect tab.texts(css("figcaption")) == ["Row 38 of 75 from the side, front upward"]
+}
+
+// The row that the object is over, and its outline there.
+fn held_place(tab: BrowserTab) -> (List<Text>, Text?) {
+  (tab.texts(css("figcaption")), tab.attribute(css(".object"), "d"))
+}
+
+test "a held object only moves as far as its pointer does, whichever keys are pressed meanwhile" {
+  set_time_limit(2m)
+  tab = open_board()
+  tab.click("Fingertip")
+  pixel = pixel_of(tab, point(-27.75, -23.38))
+  tab.point_at(css(canvas), pixel.x, pixel.y)
+  tab.pointer_down()
+  wait(300ms)
+  start = held_place(tab)
+  expect is_object_in(tab)
+
+  // A roll takes the object out of the hand.
+  for command in keys.commands.filter(it => it.id != :roll_flat) {
+    for _ in 0..5 { tab.press(command.keys) }
+    wait(400ms)
+    tab.point_at(css(canvas), pixel.x + 1.0, pixel.y)
+    tab.point_at(css(canvas), pixel.x, pixel.y)
+    wait(200ms)
+    expect held_place(tab) == start
+  }
 }
