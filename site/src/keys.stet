@@ -75,4 +75,7 @@ pub fn leave_board() {
   play.hover(none)
 }
 
-fn nudge(way: Point) { play.aim(:keyboard, kept_in_frame(play.last_place + way)) }
+fn nudge(way: Point) {
+  if play.holder is none { play.hover(kept_in_frame(play.last_place + way)) }
+  play.drag(:keyboard, way)
+}

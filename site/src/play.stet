@@ -2,7 +2,7 @@
 import ./board { Depth, Side, travel }
 import ./choice { mould_of }
 import ./forces { max_tilt, pull_at }
-import ./frame { outer_corner }
+import ./frame { kept_in_frame, outer_corner }
 import ./point { Point, point }
 import ./routines
 import ./picture { Scene }
@@ -71,13 +71,11 @@ pub fn grab(by: Holder, place: Point) {
   @last_place = place
 }
 
-// Drags the object if this is who has it, and moves the cursor if nobody does.
-pub fn aim(by: Holder, place: Point) {
-  if @holder is none { hover(place) }
-  if @holder == by {
-    @last_place = place
-    @toy.drag(place)
-  }
+// Drags the object this far, if this is who has it.
+pub fn drag(by: Holder, way: Point) {
+  if @holder != by { return }
+  @last_place = kept_in_frame(@last_place + way)
+  @toy.drag(@last_place)
 }
 
 pub fn let_go(by: Holder) {

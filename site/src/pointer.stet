@@ -20,15 +20,16 @@ data Tilter { id: Int, from: Point, from_tilt: Tilt, has_dragged: Bool = false }
 // One pointer can press an object while another tilts the board.
 var tilter: Tilter? = none
 
+// Where in the picture the pointer that has the object last was.
+var held_spot = point(0.0, 0.0)
+
 // Whether the pointer would take hold of the frame, or already has.
 pub var is_on_frame = false
 
 fn offset_of(event: PointerEvent) -> Point { point(event.x, event.y) }
 fn spot_of(event: PointerEvent) -> Point { offset_of(event) * (picture_width / event.width) }
 
-fn place_of(event: PointerEvent) -> Point {
-  aim_at(Camera(play.toy.tilt), spot_of(event), choice.side)
-}
+fn place_at(spot: Point) -> Point { aim_at(Camera(play.toy.tilt), spot, choice.side) }
 
 fn target_of(event: PointerEvent) -> Target? {
   target_at(Camera(play.toy.tilt), spot_of(event), play.toy.board.pins)
@@ -43,18 +44,23 @@ pub fn down(event: PointerEvent) {
     if @tilter is none {
       @tilter = Tilter { id: event.id, from: offset_of(event), from_tilt: play.toy.wanted_tilt }
     }
-  } else {
-    play.grab(:pointer(event.id), place_of(event))
+  } else if play.holder is none {
+    @held_spot = spot_of(event)
+    play.grab(:pointer(event.id), place_at(@held_spot))
   }
 }
 
 pub fn move(event: PointerEvent) {
   @is_on_frame = play.holder is none and (@tilter is not none or not is_over_pins(event))
-  place = place_of(event)
-  if @is_on_frame {
+  place = place_at(spot_of(event))
+  if play.holder == :pointer(event.id) {
+    // It goes as far as the pointer has, since a tilt may have swung it out from under the pointer.
+    play.drag(:pointer(event.id), place - place_at(@held_spot))
+    @held_spot = spot_of(event)
+  } else if @is_on_frame {
     play.hover(none)
-  } else if not is_on_fresh_print(place) {
-    play.aim(:pointer(event.id), place)
+  } else if play.holder is none and not is_on_fresh_print(place) {
+    play.hover(place)
   }
 
   if @tilter is some(held) and held.id == event.id {
@@ -70,7 +76,7 @@ pub fn move(event: PointerEvent) {
 
 // The cursor's marks stay off a print that's just been made, until the pointer really moves on.
 fn is_on_fresh_print(place: Point) -> Bool {
-  play.holder is none and play.cursor is none and distance(place, play.last_place) < 3.0
+  play.cursor is none and distance(place, play.last_place) < 3.0
 }
 
 pub fn leave() { play.hover(none) }
