@@ -202,3 +202,15 @@ test "a held object only moves as far as its pointer does, whichever keys are pr
     expect held_place(tab) == start
   }
 }
+
+test "a press lands on its marks after the board has tilted under a resting mouse" {
+  set_time_limit(2m)
+  tab = open_board()
+  point_at(tab, 0.0, -15.0)
+  for _ in 0..10 { tab.press("w") }
+  wait(600ms)
+  marked_row = tab.texts(css("figcaption"))
+  tab.pointer_down()
+  wait(300ms)
+  expect is_object_in(tab) and tab.texts(css("figcaption")) == marked_row
+}
