@@ -214,3 +214,24 @@ test "a press lands on its marks after the board has tilted under a resting mous
   wait(300ms)
   expect is_object_in(tab) and tab.texts(css("figcaption")) == marked_row
 }
+
+// The row that's marked, and whether the mouse is shown as a hand that would take the frame.
+fn promise(tab: BrowserTab) -> (List<Text>, Int) {
+  (tab.texts(css("figcaption")), tab.count(css(".on-frame")))
+}
+
+// The first of these places goes off the pins as the board tilts.
+test "a resting mouse shows what a moving one would, whichever keys are pressed" {
+  set_time_limit(2m)
+  tab = open_board()
+  pixel = pixel_of(tab, point(-10.0, each(-30.0, 20.0)))
+  tab.point_at(css(canvas), pixel.x, pixel.y)
+  for command in keys.commands {
+    for _ in 0..7 { tab.press(command.keys) }
+    wait(500ms)
+    resting = promise(tab)
+    tab.point_at(css(canvas), pixel.x + 1.0, pixel.y)
+    tab.point_at(css(canvas), pixel.x, pixel.y)
+    expect promise(tab) == resting
+  }
+}
