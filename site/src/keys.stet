@@ -76,6 +76,6 @@ pub fn leave_board() {
 }
 
 fn nudge(way: Point) {
-  if play.holder is none { play.hover(kept_in_frame(play.last_place + way)) }
+  if play.holder is none { play.hover(:place(kept_in_frame(play.last_place + way))) }
   play.drag(:keyboard, way)
 }

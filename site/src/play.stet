@@ -1,5 +1,7 @@
 // The toy that's on the page, and the clock that drives it.
+import ./aiming { Target }
 import ./board { Depth, Side, travel }
+import ./camera { Camera }
 import ./choice { mould_of }
 import ./forces { max_tilt, pull_at }
 import ./frame { kept_in_frame, outer_corner }
@@ -13,14 +15,25 @@ const tick_ms = 1000.0 / 60.0
 
 pub type Holder = pointer(id: Int) | keyboard
 
+// The keys aim at a place on the board. A pointer is over a spot of the picture, and the board may
+// swing under it.
+pub type Aim = place(Point) | spot(Point)
+
 pub var toy = opening_toy()
 pub var holder: Holder? = none
 
+pub var aim: Aim? = none
+var kept_place = point(0.0, 0.0)
+
 // Where the next press would go.
-pub var cursor: Point? = none
+live cursor: Point? = match @aim {
+  some(:place(place)) => place
+  some(:spot(spot)) if is_over_pins(spot) => place_at(spot)
+  else => none
+}
 
 // Where the player last aimed, which is kept when the cursor goes.
-pub var last_place = point(0.0, 0.0)
+pub live last_place = @cursor else @kept_place
 
 pub live scene = Scene { pins: @toy.board.pins, tilt: @toy.tilt, taps: @toy.taps, marks: marks() }
 pub live standing_count = @toy.board.standing_count()
@@ -57,9 +70,17 @@ pub fn trot() {
   @toy.perform(routines.trot(mould_of(:hoof), heading, choice.side))
 }
 
-pub fn hover(place: Point?) {
-  @cursor = place
-  @last_place = place else @last_place
+pub fn place_at(spot: Point) -> Point { aiming.aim_at(Camera(@toy.tilt), spot, choice.side) }
+
+pub fn target_at(spot: Point) -> Target? {
+  aiming.target_at(Camera(@toy.tilt), spot, @toy.board.pins)
+}
+
+pub fn is_over_pins(spot: Point) -> Bool { target_at(spot)?.part == :pins }
+
+pub fn hover(wanted: Aim?) {
+  @kept_place = @last_place
+  @aim = wanted
 }
 
 // There's one object, so it's refused while someone else has it.
@@ -67,15 +88,15 @@ pub fn grab(by: Holder, place: Point) {
   if @holder is not none { return }
   @toy.grab(choice.stroke_at(place) else return)
   @holder = by
-  @cursor = none
-  @last_place = place
+  @aim = none
+  @kept_place = place
 }
 
 // Drags the object this far, if this is who has it.
 pub fn drag(by: Holder, way: Point) {
   if @holder != by { return }
-  @last_place = kept_in_frame(@last_place + way)
-  @toy.drag(@last_place)
+  @kept_place = kept_in_frame(@kept_place + way)
+  @toy.drag(@kept_place)
 }
 
 pub fn let_go(by: Holder) {

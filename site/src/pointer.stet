@@ -1,9 +1,7 @@
 // What a mouse, a pen or a finger does on the picture of the board.
-import ./aiming { Target, aim_at, target_at }
-import ./camera { Camera, picture_width }
-import ./choice
+import ./camera { picture_width }
 import ./forces { Tilt }
-import ./play
+import ./play { is_over_pins, place_at, target_at }
 import ./point { Point, distance, point }
 
 const right_button = 2
@@ -24,23 +22,16 @@ var tilter: Tilter? = none
 var held_spot = point(0.0, 0.0)
 
 // Whether the pointer would take hold of the frame, or already has.
-pub var is_on_frame = false
+pub live is_on_frame = play.holder is none
+  and (@tilter is not none or (play.aim is some(:spot(spot)) and not is_over_pins(spot)))
 
 fn offset_of(event: PointerEvent) -> Point { point(event.x, event.y) }
 fn spot_of(event: PointerEvent) -> Point { offset_of(event) * (picture_width / event.width) }
 
-fn place_at(spot: Point) -> Point { aim_at(Camera(play.toy.tilt), spot, choice.side) }
-
-fn target_of(event: PointerEvent) -> Target? {
-  target_at(Camera(play.toy.tilt), spot_of(event), play.toy.board.pins)
-}
-
-fn is_over_pins(event: PointerEvent) -> Bool { target_of(event)?.part == :pins }
-
 pub fn down(event: PointerEvent) {
   if event.button == right_button { tap_if_on_board(event) }
   if event.button != 0 { return }
-  if not is_over_pins(event) {
+  if not is_over_pins(spot_of(event)) {
     if @tilter is none {
       @tilter = Tilter { id: event.id, from: offset_of(event), from_tilt: play.toy.wanted_tilt }
     }
@@ -51,16 +42,15 @@ pub fn down(event: PointerEvent) {
 }
 
 pub fn move(event: PointerEvent) {
-  @is_on_frame = play.holder is none and (@tilter is not none or not is_over_pins(event))
-  place = place_at(spot_of(event))
+  spot = spot_of(event)
   if play.holder == :pointer(event.id) {
     // It goes as far as the pointer has, since a tilt may have swung it out from under the pointer.
-    play.drag(:pointer(event.id), place - place_at(@held_spot))
-    @held_spot = spot_of(event)
-  } else if @is_on_frame {
+    play.drag(:pointer(event.id), place_at(spot) - place_at(@held_spot))
+    @held_spot = spot
+  } else if @tilter is not none {
     play.hover(none)
-  } else if play.holder is none and not is_on_fresh_print(place) {
-    play.hover(place)
+  } else if play.holder is none and not is_on_fresh_print(spot) {
+    play.hover(:spot(spot))
   }
 
   if @tilter is some(held) and held.id == event.id {
@@ -75,8 +65,8 @@ pub fn move(event: PointerEvent) {
 }
 
 // The cursor's marks stay off a print that's just been made, until the pointer really moves on.
-fn is_on_fresh_print(place: Point) -> Bool {
-  play.cursor is none and distance(place, play.last_place) < 3.0
+fn is_on_fresh_print(spot: Point) -> Bool {
+  play.aim is none and is_over_pins(spot) and distance(place_at(spot), play.last_place) < 3.0
 }
 
 pub fn leave() { play.hover(none) }
@@ -87,6 +77,9 @@ pub fn up(event: PointerEvent) {
   }
 
   cancel(event)
+
+  // A pointer that lets go of the frame goes back to hovering.
+  move(event)
 }
 
 pub fn cancel(event: PointerEvent) {
@@ -95,7 +88,7 @@ pub fn cancel(event: PointerEvent) {
 }
 
 fn tap_if_on_board(event: PointerEvent) {
-  if target_of(event) is some(target) { play.tap(target.place) }
+  if target_at(spot_of(event)) is some(target) { play.tap(target.place) }
 }
 
 // A button that's let go in another window may never be reported.

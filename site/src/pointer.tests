@@ -1,4 +1,5 @@
 import test_tabs { BrowserTab, css, wait }
+import ./camera { Camera }
 import ./frame
 import ./helpers {
   canvas, is_object_in, open_board, pixel_of, point_at, press_at, row_depths, standing,
