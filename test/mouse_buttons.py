@@ -1,5 +1,6 @@
 #!/usr/bin/env python3
 """A page test can only hold one mouse button at a time, so this holds two."""
+import itertools
 import sys
 
 sys.dont_write_bytecode = True
@@ -34,8 +35,16 @@ with open_page() as tab:
     tab.run("[...document.querySelectorAll('button')].find(it => it.textContent == 'Roll all out').click()")
     tab.wait_frames(60)
     mouse = Mouse(tab)
-    mouse.toggle("left")
-    assert path(tab, "object") != "", "the left button didn't press"
-    before = path(tab, "heads")
-    mouse.toggle("right")
-    assert path(tab, "heads") != before, "a right click didn't tap while an object was held"
+
+    # In whichever order the buttons go down and come up, each does just what it would alone.
+    for order in sorted(set(itertools.permutations(["left", "left", "right", "right"]))):
+        for step, button in enumerate(order):
+            before = path(tab, "heads")
+            mouse.toggle(button)
+            story = f"after {' '.join(order[:step + 1])}"
+            is_object_in = path(tab, "object") != ""
+            assert is_object_in == ("left" in mouse.held), f"the object doesn't follow the left button {story}"
+
+            # Only a tap moves the pins that are far from the object, such as the row's first 20.
+            has_tapped = path(tab, "heads").split("M")[:21] != before.split("M")[:21]
+            assert has_tapped == (button == "right" and button in mouse.held), f"the taps are wrong {story}"
