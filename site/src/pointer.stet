@@ -1,9 +1,11 @@
 // What a mouse, a pen or a finger does on the picture of the board.
+import browser
 import ./camera { picture_width }
 import ./forces { Tilt }
 import ./play { is_over_pins, place_at, target_at }
 import ./point { Point, distance, point }
 
+const left_button = 0
 const right_button = 2
 
 // A press on the frame is a tap, unless it goes further than this many pixels.
@@ -30,7 +32,7 @@ fn spot_of(event: PointerEvent) -> Point { offset_of(event) * (picture_width / e
 
 pub fn down(event: PointerEvent) {
   if event.button == right_button { tap_if_on_board(event) }
-  if event.button != 0 { return }
+  if event.button != left_button { return }
   if not is_over_pins(spot_of(event)) {
     if @tilter is none {
       @tilter = Tilter { id: event.id, from: offset_of(event), from_tilt: play.toy.wanted_tilt }
@@ -42,6 +44,21 @@ pub fn down(event: PointerEvent) {
 }
 
 pub fn move(event: PointerEvent) {
+  if not event.touch { hear_other_button(event) }
+  follow(event)
+}
+
+// While one button is down, a browser reports a change in another as a move that names it. In
+// `buttons`, the left one is 1 and the right one is 2.
+fn hear_other_button(event: PointerEvent) {
+  held = browser.event_of(event.handle)?.as<MouseEvent>()?.buttons else return
+  if event.button == right_button and held & 2 != 0 { down(event) }
+  if event.button == left_button {
+    if held & 1 != 0 { down(event) } else { up(event) }
+  }
+}
+
+fn follow(event: PointerEvent) {
   spot = spot_of(event)
   if play.holder == :pointer(event.id) {
     // It goes as far as the pointer has, since a tilt may have swung it out from under the pointer.
@@ -79,7 +96,7 @@ pub fn up(event: PointerEvent) {
   cancel(event)
 
   // A pointer that lets go of the frame goes back to hovering.
-  move(event)
+  follow(event)
 }
 
 pub fn cancel(event: PointerEvent) {
