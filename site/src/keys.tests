@@ -1,5 +1,5 @@
 import test_tabs { css, wait }
-import ./helpers { canvas, looks_raised, open_board, open_page, point_at, standing }
+import ./helpers { canvas, looks_raised, open_board, open_page, point_at, row_depths, standing }
 
 with test_tabs
 
@@ -88,4 +88,25 @@ test "letters that are typed in the box aren't shortcuts" {
   tab = open_page()
   tab.type("Letters to press", "wade")
   expect [tab.value("Tilt"), tab.value("Size"), tab.value("Turn")] == ["0", "100", "0"]
+}
+
+test "T taps at the marks, as a right click there would" {
+  set_time_limit(2m)
+  tab = open_board()
+  tab.click("Roll all out")
+  wait(1s)
+  tab.focus(css(canvas))
+  key = each("left", "right")
+  for _ in 0..20 { tab.press(key) }
+  tab.press("t")
+  wait(200ms)
+  early = if key == "left" { row_depths(tab) } else { row_depths(tab).reversed() }
+  expect early[..20].any(depth => depth < 100) and early[60..].all(depth => depth == 100)
+}
+
+test "with Shift, the arrow keys can show the next row in the cutaway" {
+  set_time_limit(2m)
+  tab = open_board()
+  tab.press_in(css(canvas), "shift+down")
+  expect tab.has_text(css("figcaption"), "Row 39 of")
 }
