@@ -1,5 +1,6 @@
-import test_tabs { css, wait }
+import test_tabs { BrowserTab, css, wait }
 import ./helpers { canvas, looks_raised, open_board, open_page, point_at, row_depths, standing }
+import ./holes { Hole, columns, position }
 
 with test_tabs
 
@@ -109,4 +110,36 @@ test "with Shift, the arrow keys can show the next row in the cutaway" {
   tab = open_board()
   tab.press_in(css(canvas), "shift+down")
   expect tab.has_text(css("figcaption"), "Row 39 of")
+}
+
+// Takes long steps as far as they fit, and then short ones.
+fn step_to(tab: BrowserTab, pitches: F64, back: Str, on: Str) {
+  key = if pitches < 0.0 { back } else { on }
+  halves = (2.0 * pitches.abs()).round().to_int() else panic("it isn't a number")
+  for _ in 0..halves / 4 { tab.press(key) }
+  for _ in 0..halves % 4 { tab.press("shift+{key}") }
+}
+
+test "the keyboard alone can press on any pin, and tap there" (hole: Hole) {
+  set_time_limit(2m)
+  (row, column) = (hole / columns, hole % columns)
+  tab = open_board()
+  tab.press_in("Fingertip", "enter")
+  for _ in 0..5 { tab.press("a") }
+  tab.focus(css(canvas))
+  step_to(tab, position(hole).x, "left", "right")
+  step_to(tab, position(hole).y, "up", "down")
+  expect tab.has_text(css("figcaption"), "Row {row + 1} of")
+  tab.press("space")
+  wait(400ms)
+  expect row_depths(tab)[column] == 100 and row_depths(tab).count(depth => depth == 100) == 1
+
+  // In a fifth of a second, a tap's ring goes about 40 pitches.
+  tab.press_in("Roll all out", "enter")
+  wait(1s)
+  for key in ["shift+left", "shift+right", "t"] { tab.press_in(css(canvas), key) }
+  wait(200ms)
+  depths = row_depths(tab)
+  shaken = List.filled_by(columns, i => i).filter(i => depths[i] < 100)
+  expect shaken.any(i => (i - column).abs() < 10) and shaken.all(i => (i - column).abs() < 45)
 }
