@@ -35,8 +35,8 @@ pub view Help(on.close) {
       "the rest. A right click taps it wherever you point."
     </p>
     <p>
-      "Once you've tabbed to the board, the arrow keys aim and Space presses. These keys work "
-      "anywhere but in the text box:"
+      "Once you've tabbed to the board, the arrow keys aim, more finely with Shift. Space presses "
+      "at the marks, and T taps there. These keys work anywhere but in the text box:"
     </p>
     <shortcuts.Sheet commands={keys.commands}/>
     <button on.click={on.close()}>"Close"</button>

@@ -36,7 +36,7 @@ var listener = shortcuts.Listener()
 pub fn on_page(event: KeyEvent) {
   pressed = @listener.press(event, commands) else return
   match pressed {
-    :tap => if not event.repeat { play.tap_top() }
+    :tap => if not event.repeat { play.tap_at_marks() }
     :tilt_back => play.lean(play.toy.wanted_tilt - 5)
     :tilt_forward => play.lean(play.toy.wanted_tilt + 5)
     :stand_up => play.lean(0)
@@ -54,11 +54,14 @@ pub fn on_page(event: KeyEvent) {
 // While the board has the focus, the arrow keys aim, and Space or Enter holds the object in.
 pub fn down_on_board(event: KeyEvent) {
   if event.ctrl or event.alt or event.meta { return }
+
+  // The short step is less than a row, so that every pin can be reached.
+  step = if event.shift { 0.5 } else { 2.0 }
   match event.key {
-    "ArrowLeft" => nudge(point(-2.0, 0.0))
-    "ArrowRight" => nudge(point(2.0, 0.0))
-    "ArrowUp" => nudge(point(0.0, -2.0))
-    "ArrowDown" => nudge(point(0.0, 2.0))
+    "ArrowLeft" => nudge(point(-step, 0.0))
+    "ArrowRight" => nudge(point(step, 0.0))
+    "ArrowUp" => nudge(point(0.0, -step))
+    "ArrowDown" => nudge(point(0.0, step))
     " " | "Enter" => if not event.repeat { play.grab(:keyboard, play.last_place) }
     else => return
   }

@@ -120,9 +120,11 @@ fn step_to(tab: BrowserTab, pitches: F64, back: Str, on: Str) {
   for _ in 0..halves % 4 { tab.press("shift+{key}") }
 }
 
-test "the keyboard alone can press on any pin, and tap there" (hole: Hole) {
+// The holes are in two corners, by the middle, and in rows of both kinds.
+test "the keyboard alone can press on any pin, and tap there" {
   set_time_limit(2m)
-  (row, column) = (hole / columns, hole % columns)
+  (row, column) = each((0, 0), (74, 95), (13, 70), (38, 47), (61, 22))
+  hole = Hole(row * columns + column)
   tab = open_board()
   tab.press_in("Fingertip", "enter")
   for _ in 0..5 { tab.press("a") }

@@ -123,6 +123,10 @@ pub fn tap(place: Point) {
 // Taps the top of the frame, at a different place each time.
 pub fn tap_top() { tap(point(F64(Random.below(81) - 40), -outer_corner.y)) }
 
+pub fn tap_at_marks() {
+  if @cursor is some(place) { tap(place) } else { tap_top() }
+}
+
 task keep_time {
   run while not @toy.is_at_rest()
 
