@@ -125,3 +125,13 @@ test "a saved picture is a PNG as large as the canvas" {
   expect file.name == "pin-board.png" and file.body[1..4] == "PNG".bytes
   expect "{file.body.be32(16) else 0}" == tab.attribute(css(canvas), "width")
 }
+
+test "the board stays put under a press that lengthens the count of pins" {
+  set_time_limit(2m)
+  tab = open_board()
+  tab.resize(940, 600)
+  before = tab.bounding_box(css(canvas))
+  tab.type("Size", "200")
+  press_at(tab, 0.0, 0.0)
+  expect standing(tab) > 1000 and tab.bounding_box(css(canvas)) == before
+}
