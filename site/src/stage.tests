@@ -1,4 +1,4 @@
-import test_tabs { BrowserTab, TestColor, becomes_true, css, wait }
+import test_tabs { BoundingBox, BrowserTab, TestColor, becomes_true, css, wait }
 import ./helpers { canvas, color_near, looks_raised, open_board, point_at, press_at, standing }
 
 with test_tabs
@@ -134,4 +134,39 @@ test "the board stays put under a press that lengthens the count of pins" {
   tab.type("Size", "200")
   press_at(tab, 0.0, 0.0)
   expect standing(tab) > 1000 and tab.bounding_box(css(canvas)) == before
+}
+
+// Where the board is in each of many windows, from a phone's to a laptop's.
+fn places_of_board(tab: BrowserTab) -> List<(Int, Int, BoundingBox)> {
+  var places = List<(Int, Int, BoundingBox)>()
+  for height in [320, 600] {
+    for width in 320..1100 by 60 {
+      tab.resize(width, height)
+      places.push((width, height, tab.bounding_box(css(canvas))))
+    }
+  }
+
+  tab.resize(1280, 800)
+  places
+}
+
+// The steps bring up each of the hints, and the longest figures.
+test "the board's place and size depend on the window, and on nothing that the player does" {
+  set_time_limit(4m)
+  tab = open_board()
+  places = places_of_board(tab)
+  for step in 0..4 {
+    match step {
+      0 => tab.click("In front")
+      1 => tab.click("Roll all out")
+      2 => {
+        tab.click("Behind")
+        tab.type("Tilt", "60")
+      }
+      else => tab.type("Letters to press", "")
+    }
+
+    wait(1s)
+    for i, place in places_of_board(tab) { expect place == places[i] }
+  }
 }
