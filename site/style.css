@@ -31,13 +31,18 @@ main > header {
 
 main > header > * { margin: 0 }
 
-#hint { grid-area: hint; color: #b9c2bf }
+.steady { display: grid }
+.steady > * { grid-area: 1 / 1; margin: 0 }
+.steady > .room { visibility: hidden }
+
+.hint { grid-area: hint; color: #b9c2bf }
 .tools { grid-area: tools; display: flex }
 
 h1 { grid-area: title; font-size: 1.7rem; font-weight: 500; letter-spacing: 0; color: #f4ead4 }
 
-#standing { grid-area: standing; color: var(--muted-foreground); font-variant-numeric: tabular-nums }
-#standing strong { color: var(--brass) }
+.count { grid-area: standing; text-align: end; color: var(--muted-foreground); font-variant-numeric: tabular-nums }
+.count strong { color: var(--brass) }
+.count .room { font-weight: bold }
 
 /* The canvas is as large as will fit in both directions. */
 .stage { grid-area: stage; container-type: size; display: grid; place-items: center }
@@ -66,7 +71,7 @@ h1 { grid-area: title; font-size: 1.7rem; font-weight: 500; letter-spacing: 0; c
 
 .tilt { flex: 0 1 26rem; display: grid; grid-template-columns: auto 1fr; gap: 0.2rem 0.75rem }
 .tilt input { grid-column: span 2; width: 100% }
-.tilt output { text-align: end; color: var(--muted-foreground); font-variant-numeric: tabular-nums }
+.tilt .steady { text-align: end; color: var(--muted-foreground); font-variant-numeric: tabular-nums }
 
 aside {
   grid-area: aside;
@@ -161,7 +166,7 @@ aside {
 @media (max-height: 30rem) and (orientation: landscape) {
   main > header { padding: 0.2rem 0.5rem 0 1rem }
   h1 { font-size: 1rem }
-  #hint, #standing { display: none }
+  .hint, .count { display: none }
   .stand { flex-wrap: nowrap; padding: 0 1rem 0.4rem; font-size: 0.75rem }
 }
 
@@ -178,8 +183,7 @@ aside {
     padding: 0.75rem 1rem 0.25rem;
   }
 
-  /* A hint takes one line or two, and the board mustn't jump when it changes. */
-  #hint { min-height: 2lh }
+  .count { text-align: start }
   h1 { font-size: 1.4rem }
   .stage { aspect-ratio: 1280 / 920; max-height: 90dvh; width: 100% }
   .stand { padding: 0 1rem 1rem }

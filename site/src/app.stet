@@ -11,6 +11,7 @@ import ./play
 import ./speaker
 import ./stage { Stage }
 import ./stand { Stand }
+import ./steady { Steady }
 import ./toy { Toy }
 
 // A Toy's claims can't stop a control from swapping in a new toy or ticking it, so these do.
@@ -29,10 +30,7 @@ view Page() {
   >
     <header>
       <h1>"Hoofprints in a Pin Board"</h1>
-      <p id="standing">
-        <strong>{play.standing_count.with_commas()}</strong>
-        " of {hole_count.with_commas()} pins out"
-      </p>
+      <Count/>
       <Tools/>
       <Hint/>
     </header>
@@ -49,6 +47,14 @@ view Page() {
     <toasts.ToastList/>
     <tooltips.Tooltips/>
   </main>
+}
+
+view Count() {
+  all = hole_count.with_commas()
+
+  <Steady class="count" room_for={["{all} of {all} pins out"]}>
+    <p id="standing"><strong>{play.standing_count.with_commas()}</strong>" of {all} pins out"</p>
+  </Steady>
 }
 
 view Tools() {

@@ -5,22 +5,31 @@ import ./board { travel }
 import ./choice
 import ./keys
 import ./play
+import ./steady { Steady }
+
+table Advice | words: Str {
+  usual      | "Press or drag on the pins. Drag the frame up or down to tilt it, and click it to tap."
+  no_letters | "There are no letters to press. Type some in the box under the drawer."
+  none_out   | "No pins are out to be pushed back. Press from behind, or roll them all out."
+  all_out    | "Every pin is right out. Press from in front to carve into them."
+}
 
 // A press that could do nothing gets an explanation.
 pub view Hint() {
   live is_all_out = play.toy.board.pins.all(pin => pin.depth == travel)
+  live advice: Advice = if choice.item == :letters and choice.letters is none {
+    :no_letters
+  } else if choice.side == :front and play.standing_count == 0 {
+    :none_out
+  } else if choice.side == :back and @is_all_out {
+    :all_out
+  } else {
+    :usual
+  }
 
-  <p id="hint" role="status">
-    if choice.item == :letters and choice.letters is none {
-      "There are no letters to press. Type some in the box under the drawer."
-    } else if choice.side == :front and play.standing_count == 0 {
-      "No pins are out to be pushed back. Press from behind, or roll them all out."
-    } else if choice.side == :back and @is_all_out {
-      "Every pin is right out. Press from in front to carve into them."
-    } else {
-      "Press or drag on the pins. Drag the frame up or down to tilt it, and click it to tap."
-    }
-  </p>
+  <Steady class="hint" room_for={Advice.all.map(it => Text(it.words))}>
+    <p id="hint" role="status">{@advice.words}</p>
+  </Steady>
 }
 
 pub view Help(on.close) {

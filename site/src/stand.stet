@@ -1,10 +1,17 @@
 // The controls under the board, which tilt it and tap it.
 import icons { Icon }
 import ./forces { Tilt, max_tilt }
+import ./holes { hole_count }
 import ./play
+import ./steady { Steady }
 
 fn describe(tilt: Tilt) -> Text {
   if tilt == 0 { "Upright" } else if tilt < 0 { "{-tilt}° back" } else { "{tilt}° forward" }
+}
+
+fn reading_of(tilt: Tilt, loose_count: Int) -> Text {
+  pins = if loose_count == 1 { "pin" } else { "pins" }
+  "{describe(tilt)} · beats the friction of {loose_count.with_commas()} {pins}"
 }
 
 pub view Stand() {
@@ -13,10 +20,9 @@ pub view Stand() {
   <div class="stand">
     <div class="tilt">
       <label for="tilt">"Tilt"</label>
-      <output for="tilt" id="tilt-reading">
-        "{describe(@tilt)} · beats the friction of {play.loose_count.with_commas()} "
-        if play.loose_count == 1 { "pin" } else { "pins" }
-      </output>
+      <Steady room_for={[reading_of(max_tilt, hole_count)]}>
+        <output for="tilt" id="tilt-reading">{reading_of(@tilt, play.loose_count)}</output>
+      </Steady>
       <input
         id="tilt"
         type="range"
