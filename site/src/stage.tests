@@ -170,3 +170,10 @@ test "the board's place and size depend on the window, and on nothing that the p
     for i, place in places_of_board(tab) { expect place == places[i] }
   }
 }
+
+test "the board is still there when a laptop's window is zoomed to 400%" {
+  set_time_limit(2m)
+  tab = open_board()
+  tab.resize(320, 200, pixel_ratio: 4.0)
+  expect tab.is_visible(css(canvas)) and tab.bounding_box(css(canvas)).width > 200.0
+}
