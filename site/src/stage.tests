@@ -177,3 +177,10 @@ test "the board is still there when a laptop's window is zoomed to 400%" {
   tab.resize(320, 200, pixel_ratio: 4.0)
   expect tab.is_visible(css(canvas)) and tab.bounding_box(css(canvas)).width > 200.0
 }
+
+test "the board is big enough to play on in every window" {
+  set_time_limit(4m)
+  for (width, _, box) in places_of_board(open_board()) {
+    expect 280.0 <= box.width and 0.0 <= box.x and box.x + box.width <= F64(width)
+  }
+}
