@@ -162,22 +162,8 @@ aside {
   .settings { row-gap: 0.3rem }
 }
 
-/* A phone on its side keeps the drawer beside the board, and has no room for words above it. */
-@media (max-height: 30rem) and (orientation: landscape) {
-  main > header { padding: 0.2rem 0.5rem 0 1rem }
-  h1 { font-size: 1rem }
-  .hint, .count { display: none }
-  .stand { flex-wrap: nowrap; padding: 0 1rem 0.4rem; font-size: 0.75rem }
-}
-
-@media (max-width: 60rem) and (orientation: portrait) {
-  main {
-    display: block;
-    height: auto;
-    min-height: 100dvh;
-    background: #1b2224;
-  }
-
+/* With little room across, the title has a line to itself. */
+@media (max-width: 60rem) {
   main > header {
     grid-template: "title title" "standing tools" "hint hint" / 1fr auto;
     padding: 0.75rem 1rem 0.25rem;
@@ -185,6 +171,27 @@ aside {
 
   .count { text-align: start }
   h1 { font-size: 1.4rem }
+}
+
+/* A phone on its side keeps the drawer beside the board, and has no room for words above it. */
+@media (max-height: 30rem) and (orientation: landscape) and (width >= 40rem) {
+  main > header { grid-template: "title tools" / 1fr auto; padding: 0.2rem 0.5rem 0 1rem }
+  h1 { font-size: 1rem }
+  .hint, .count { display: none }
+  .stand { flex-wrap: nowrap; padding: 0 1rem 0.4rem; font-size: 0.75rem }
+  .tilt { min-width: 0 }
+  .tilt .steady > * { overflow: hidden; white-space: nowrap; text-overflow: ellipsis }
+}
+
+/* A narrow window has the drawer under the board. */
+@media ((max-width: 60rem) and (orientation: portrait)) or (width < 40rem) {
+  main {
+    display: block;
+    height: auto;
+    min-height: 100dvh;
+    background: #1b2224;
+  }
+
   .stage { aspect-ratio: 1280 / 920; max-height: 90dvh; width: 100% }
   .stand { padding: 0 1rem 1rem }
   aside { border-left: 0 }

@@ -139,7 +139,7 @@ test "the board stays put under a press that lengthens the count of pins" {
 // Where the board is in each of many windows, from a phone's to a laptop's.
 fn places_of_board(tab: BrowserTab) -> List<(Int, Int, BoundingBox)> {
   var places = List<(Int, Int, BoundingBox)>()
-  for height in [320, 600] {
+  for height in [320, 490, 600] {
     for width in 320..1100 by 60 {
       tab.resize(width, height)
       places.push((width, height, tab.bounding_box(css(canvas))))
