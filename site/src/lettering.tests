@@ -1,5 +1,6 @@
 import test_tabs { css, wait }
-import ./helpers { looks_raised, open_board, press_at, standing }
+import ./helpers { looks_raised, open_board, point_at, press_at, row_depths, standing }
+import ./holes { row_spacing }
 
 with test_tabs
 
@@ -36,4 +37,21 @@ test "text with nothing to see presses nothing" {
 
   press_at(tab, 0.0, 0.0)
   expect standing(tab) == 0
+}
+
+test "one line's tails don't run into the next line's accents" {
+  set_time_limit(2m)
+  tab = open_board()
+  tab.type("Letters to press", "Happy Åsa")
+  tab.press("enter")
+  wait(600ms)
+
+  // Both lines reach well past these rows, so a clear one is between them.
+  var clear_count = 0
+  for row in -8..=8 {
+    point_at(tab, 40.0, F64(row) * row_spacing)
+    if row_depths(tab).all(depth => depth < 60) { clear_count += 1 }
+  }
+
+  expect 1 <= clear_count <= 4
 }
