@@ -4,6 +4,8 @@ import ./sculpt { rounded }
 
 // The letters are inked at this font size, in cells.
 pub const font_size = 56
+pub const margin = 3
+const line_height = 55
 
 // The most room that text takes on the board at its natural size, in pitches.
 const widest = 88.0
@@ -21,6 +23,31 @@ pub fn lines_of(text: Str) -> List<Text> {
   best = breaks.min_by(lines => max(lines[0].char_count(), lines[1].char_count()))
     else panic("two words have a break between them")
   [best[0], best[1]]
+}
+
+// How many cells a line's ink goes above and below its baseline. Either is negative if it's all on
+// the other side, as an underscore is.
+pub data Ink { ascent: Int, descent: Int } where ascent + descent >= 0
+
+// Where each line's baseline goes, in a mould of this height.
+pub data Stack { baselines: List<Int>, height: Int }
+
+pub fn stack(lines: [Ink]) -> Stack {
+  require not lines.is_empty()
+  claim result.baselines.size == lines.size
+
+  // No letter is cut off at the top or the bottom.
+  claim every i, line in lines {
+    line.ascent < result.baselines[i] and result.baselines[i] + line.descent < result.height
+  }
+
+  // No line runs into the next.
+  claim every i in 1..lines.size {
+    result.baselines[i - 1] + lines[i - 1].descent < result.baselines[i] - lines[i].ascent
+  }
+
+  baselines = List.filled_by(lines.size, i => margin + lines[0].ascent + i * line_height)
+  Stack { baselines, height: baselines[lines.size - 1] + lines[lines.size - 1].descent + margin }
 }
 
 // Raises the inked cells, and rounds their edges. It's none if there's no ink.
