@@ -6,6 +6,7 @@ import ./sculpt { rounded }
 pub const font_size = 56
 pub const margin = 3
 const line_height = 55
+const least_gap = 4
 
 // The most room that text takes on the board at its natural size, in pitches.
 const widest = 88.0
@@ -46,7 +47,12 @@ pub fn stack(lines: [Ink]) -> Stack {
     result.baselines[i - 1] + lines[i - 1].descent < result.baselines[i] - lines[i].ascent
   }
 
-  baselines = List.filled_by(lines.size, i => margin + lines[0].ascent + i * line_height)
+  var baselines: List<Int> = [margin + lines[0].ascent]
+  for next in 1..lines.size {
+    room = max(line_height, lines[next - 1].descent + least_gap + lines[next].ascent)
+    baselines.push(baselines[next - 1] + room)
+  }
+
   Stack { baselines, height: baselines[lines.size - 1] + lines[lines.size - 1].descent + margin }
 }
 
