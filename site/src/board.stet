@@ -121,6 +121,7 @@ pub fn Board.loose_count(self, pull: Pull) -> Int { @pins.count(pin => pin.frict
 // way, and they drag their neighbors a little.
 pub fn Board.press(edit self, take solid: Solid) {
   claim @pressed == solid
+  claim never panics
 
   // The pins that were in the way copy the shape exactly.
   claim every pin in old @pins {
@@ -136,6 +137,17 @@ pub fn Board.press(edit self, take solid: Solid) {
   // A pin only moves if it was in the way, or one of its neighbors was.
   claim every pin in old @pins {
     @pins[pin.hole] == pin or (old self).is_disturbed(pin.hole, solid)
+  }
+
+  // Rubbing never makes a spike: a pin that's dragged goes less far than a neighbor is pushed.
+  claim every pin in old @pins {
+    way = (@pins[pin.hole].depth - pin.depth).abs()
+    if way > 0 and not is_inside(pin, solid) {
+      any other in neighbors(pin.hole) {
+        way < (surface(solid, other) - (old @pins)[other].depth).abs()
+          and is_inside((old @pins)[other], solid)
+      }
+    }
   }
 
   pushes = @pins.map(pin => Depth(max(solid.overlap(pin), 0)))
@@ -162,6 +174,7 @@ fn dragged_steps(pin: Pin, pushes: [Depth]) -> Int {
 pub fn Board.slip(edit self, pull: Pull, jolts: [Jolt]) {
   require jolts.size == hole_count
   claim @pressed == old @pressed
+  claim never panics
 
   // Only a pin whose friction has been overcome is released.
   claim every pin in old @pins {

@@ -149,6 +149,7 @@ spec fn after_steps(hand: Hand?) -> Hand? {
 
 pub fn Toy.tick(edit self) {
   spec jolts = forces.jolts(old @taps)
+  claim terminates
 
   // A stuck pin stays put, unless the object meets it or a neighbor. Even then it's only pushed.
   claim every pin in old @board.pins {
@@ -267,6 +268,7 @@ fn Toy.hurry(edit self) {
 
 // Its claims are the object's half of `tick`'s, and `Board.slip` has the other half.
 fn Toy.move_hand(edit self) {
+  claim never panics
   claim identical(@hand, after_steps(old @hand))
   claim if old @hand is some(held) {
     every pin in @board.pins {
