@@ -29,8 +29,8 @@ pub fn Hand.solid(self) -> Solid {
 
 pub fn Hand.is_clear(self) -> Bool { @phase == :withdrawing and @sunk == 0 }
 
-// Where the hand goes in the next tick. No step is longer than a pitch, so that a fast drag can't
-// jump over a pin.
+// Where the hand goes in the next tick. No step is longer than a pitch, so that no part of an
+// object that's as wide as that can jump over a pin.
 pub fn Hand.next_steps(self) -> List<Hand> {
   // The object stays in while it's held, and only comes out once it has made a whole print.
   claim not result.is_empty()
