@@ -1,8 +1,10 @@
-import test_tabs { css, open_blank_tab, wait }
+import test_tabs { BrowserTab, css, open_blank_tab, wait }
+import ./board { Depth }
 import ./helpers {
-  canvas, looks_raised, open_board, open_page, pixel_of, point_at, press_at, standing,
+  all_depths, canvas, looks_raised, open_board, open_page, pixel_of, point_at, press_at, standing,
 }
-import ./point { point }
+import ./holes { position }
+import ./point { Point, point }
 
 with test_tabs
 
@@ -108,6 +110,44 @@ test "dragging leaves a wake, and moving after letting go doesn't" {
 
   // The wake adds a band of 30 by 29 pitches to the print, with the pins that it drags along.
   expect 1620 < standing(tab) < 1820
+}
+
+fn drag_underscores(tab: BrowserTab, from: Point, to: Point, depth: Depth) {
+  tab.type("Letters to press", "_".repeat(12))
+  tab.type("Size", "50")
+  point_at(tab, from.x, from.y, depth: depth)
+  tab.pointer_down()
+  wait(300ms)
+  point_at(tab, to.x, to.y, depth: depth)
+  tab.pointer_up()
+  wait(1s)
+}
+
+test "a thin line that's dragged quickly down leaves one unbroken wake" {
+  set_time_limit(2m)
+  tab = open_board()
+  drag_underscores(tab, point(0.0, -28.0), point(0.0, 28.0), 0)
+  for hole, depth in all_depths(tab) {
+    away = position(hole).abs()
+    if away.x <= 20.0 and away.y <= 26.0 { expect depth >= 30 }
+    if away.x > 25.0 { expect depth == 0 }
+  }
+}
+
+test "a thin line that's turned, and dragged quickly across the front, carves one unbroken wake" {
+  set_time_limit(2m)
+  tab = open_board()
+  tab.click("Roll all out")
+  wait(1s)
+  tab.click("In front")
+  tab.type("Turn", "90")
+  drag_underscores(tab, point(-28.0, 0.0), point(28.0, 0.0), 100)
+  tab.click("Behind")
+  for hole, depth in all_depths(tab) {
+    away = position(hole).abs()
+    if away.x <= 26.0 and away.y <= 20.0 { expect depth <= 70 }
+    if away.y > 25.0 { expect depth == 100 }
+  }
 }
 
 test "a second finger doesn't take the object, and a touch that's interrupted lets it go" {

@@ -3,6 +3,7 @@ import test_tabs { BrowserTab, TestColor, css, open_blank_tab, wait }
 import ./board { Depth }
 import ./camera { Camera, head_height, picture_width }
 import ./forces { Tilt }
+import ./holes { columns, position, rows }
 import ./point { Point, point }
 
 pub const canvas = "#board"
@@ -52,6 +53,20 @@ pub fn row_depths(tab: BrowserTab) -> List<Int> {
   path.split('M').list()[1..].map(head => {
     -(head.replace("v0", "").words().list()[1].to_int() else panic("it isn't a number"))
   })
+}
+
+// The depth of the pin in each hole. It brings up each row in the cutaway by pointing at it, for
+// which the object has to be behind.
+pub fn all_depths(tab: BrowserTab, tilt: Tilt = 0) -> List<Int> {
+  var depths = List<Int>()
+  for row in 0..rows {
+    pixel = pixel_of(tab, point(0.0, position(row * columns).y), tilt: tilt)
+    tab.point_at(css(canvas), pixel.x, pixel.y)
+    if not tab.has_text(css("figcaption"), "Row {row + 1} of") { panic("it's the wrong row") }
+    depths.append(row_depths(tab))
+  }
+
+  depths
 }
 
 pub fn is_object_in(tab: BrowserTab) -> Bool { tab.attribute(css(".object"), "d") != "" }
