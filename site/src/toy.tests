@@ -1,7 +1,7 @@
-import ./board { Side, travel }
+import ./board { Depth, Side, travel }
 import ./holes { hole_near, position }
 import ./mould { Mould, Pose }
-import ./point { distance, point }
+import ./point { distance, point, turned }
 
 // A flat disk, which is 12 pitches across.
 fn puck(place: Point, side: Side = :back) -> Stroke {
@@ -183,5 +183,42 @@ test "a stroke moves the pins along its way and none further off, even if the ne
     away = distance_from_way(position(pin.hole), from, to)
     if away < 5.7 { expect pin.depth == end }
     if away > 7.3 { expect pin.depth == start }
+  }
+}
+
+type Degrees = Int where -180 <= it <= 180
+type CellsPerPitch = Int where 1 <= it <= 50
+
+test "a hairline pushes every pin that it crosses, however thin, fast or turned, and no far one" (
+  ends: [Offset; 4],
+  degrees: Degrees,
+  fineness: CellsPerPitch,
+  lift: Depth,
+  side: Side,
+  ticks: Ticks,
+) {
+  // It's 30 pitches long, and one cell thick.
+  heights = List.filled(30 * fineness, 1.0)
+  mould = Frozen.of(Mould { width: heights.size, height: 1, heights, span: 30.0 })
+  (from, to) = (point(F64(ends[0]), F64(ends[1])), point(F64(ends[2]), F64(ends[3])))
+  pose = Pose { place: from, degrees: F64(degrees) }
+  var toy = if side == :back { Toy(7) } else { full_board() }
+  toy.grab(Stroke { mould, side, pose, aim: from, lift })
+  run(edit toy, 10)
+  toy.drag(to)
+  run(edit toy, ticks)
+  toy.perform([])
+  along = turned(point(1.0, 0.0), pose.degrees.to_radians())
+  for pin in toy.board.pins {
+    pushed = if side == :back { pin.depth } else { travel - pin.depth }
+
+    // How much of the way has gone when the pin is in line, and how far along the line it is then.
+    offset = position(pin.hole) - from
+    part = along.cross(offset) / along.cross(to - from)
+    if 0.0 <= part <= 1.0 and along.dot(offset - (to - from) * part).abs() <= 14.5 {
+      expect pushed >= travel - lift
+    }
+
+    if distance_from_way(position(pin.hole), from, to) > 16.6 { expect pushed == 0 }
   }
 }
