@@ -151,15 +151,29 @@ pub fn Board.press(edit self, take solid: Solid) {
   }
 
   pushes = @pins.map(pin => Depth(max(solid.overlap(pin), 0)))
-  pins = @pins.map(pin => {
+  is_near = near_pushes(pushes)
+  for edit pin in @pins {
+    if not is_near[pin.hole] { continue }
     steps = if pushes[pin.hole] > 0 { pushes[pin.hole] } else { dragged_steps(pin, pushes) }
     depth = if solid.side == :back { pin.depth + steps } else { pin.depth - steps }
 
     // A dragged pin may reach its stop.
-    Pin { ..pin, depth: depth.clamp(0, travel) }
-  })
+    pin.depth = depth.clamp(0, travel)
+  }
 
-  self = Board { pins, pressed: solid }
+  @pressed = solid
+}
+
+// Which pins are pushed, or are next to one that is. It's usually few, and the rest can be skipped.
+fn near_pushes(pushes: [Depth]) -> List<Bool> {
+  var is_near = List.filled(hole_count, false)
+  for hole in 0..hole_count {
+    if pushes[hole] == 0 { continue }
+    is_near[hole] = true
+    for other in neighbors(hole) { is_near[other] = true }
+  }
+
+  is_near
 }
 
 // A looser pin is dragged further, and a stiff one may not move at all.

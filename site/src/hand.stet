@@ -21,16 +21,18 @@ pub data Stroke {
 
 pub type Phase = holding | finishing | withdrawing
 
-pub data Hand { stroke: Stroke, phase: Phase, sunk: Depth = 0 }
+// While the object is sliding to its place, it takes up all the room that it passes through.
+pub data Hand { stroke: Stroke, phase: Phase, sunk: Depth = 0, sliding_from: Point? = none }
 
 pub fn Hand.solid(self) -> Solid {
-  Solid { side: @stroke.side, reach: @stroke.mould.reach(@stroke.pose, @sunk) }
+  reach = @stroke.mould.reach(@stroke.pose, @sunk, sliding_from: @sliding_from)
+  Solid { side: @stroke.side, reach }
 }
 
 pub fn Hand.is_clear(self) -> Bool { @phase == :withdrawing and @sunk == 0 }
 
-// Where the hand goes in the next tick. No step is longer than a pitch, so that no part of an
-// object that's as wide as that can jump over a pin.
+// Where the hand goes in the next tick. It slides at most a pitch at a step, so that pins rub their
+// neighbors in the order that they're met, and in its last step it stands still.
 pub fn Hand.next_steps(self) -> List<Hand> {
   // The object stays in while it's held, and only comes out once it has made a whole print.
   claim not result.is_empty()
@@ -53,15 +55,28 @@ pub fn Hand.next_steps(self) -> List<Hand> {
     identical(step.stroke, Stroke { ..@stroke, pose })
   }
 
+  // It never jumps: each step slides on from where the object was, or else leaves it there.
+  claim every i, step in result {
+    before = if i == 0 { self } else { result[i - 1] }
+    identical(step.sliding_from else step.stroke.pose.place, before.stroke.pose.place)
+  }
+
+  claim result[result.size - 1].sliding_from is none
+
   from = @stroke.pose.place
   to = @next_place()
   way = distance(from, to)
   (phase, sunk) = @next_push(way)
-  count = way.ceil().to_int_clamped(low: 1, high: 100)
-  List.filled_by(count, step => {
-    place = if step + 1 == count { to } else { from.mix(to, F64(step + 1) / F64(count)) }
-    Hand { stroke: Stroke { ..@stroke, pose: Pose { ..@stroke.pose, place } }, phase, sunk }
-  })
+  count = way.ceil().to_int_clamped(low: 0, high: 100)
+  var steps = List<Hand>(), stroke = @stroke
+  for step in 1..=count {
+    sliding_from = stroke.pose.place
+    stroke.pose.place = if step == count { to } else { from.mix(to, F64(step) / F64(count)) }
+    steps.push(Hand { stroke, phase, sunk, sliding_from })
+  }
+
+  steps.push(Hand { stroke, phase, sunk })
+  steps
 }
 
 // The hand goes half of the way to its aim, which smooths a pointer that moves in jerks.

@@ -28,11 +28,10 @@ pub fn Mould.cell(self, x: Int, y: Int) -> F64 {
   if 0 <= x < @width and 0 <= y < @height { @heights[y * @width + x] } else { 0.0 }
 }
 
-// The height at a place that's measured in cells from the middle, blended from the four nearest.
-fn Mould.height_at(self, across: F64, down: F64) -> F64 {
-  (x, y) = (across + F64(@width - 1) / 2.0, down + F64(@height - 1) / 2.0)
+// The height at a spot that's measured in cells from the first, blended from the four nearest.
+fn Mould.height_at(self, x: F64, y: F64) -> F64 {
   if not (-1.0 < x < F64(@width) and -1.0 < y < F64(@height)) { return 0.0 }
-  (left, top) = (x.floor().to_int_clamped(-1, @width), y.floor().to_int_clamped(-1, @height))
+  (left, top) = (cell_before(x, @width), cell_before(y, @height))
   upper = mix(@cell(left, top), @cell(left + 1, top), x - F64(left))
   lower = mix(@cell(left, top + 1), @cell(left + 1, top + 1), x - F64(left))
   mix(upper, lower, y - F64(top))
@@ -40,16 +39,59 @@ fn Mould.height_at(self, across: F64, down: F64) -> F64 {
 
 fn mix(from: F64, to: F64, part: F64) -> F64 { from + (to - from) * part }
 
+// The greatest height that's met on the straight way from one spot to another. It's measured at the
+// end, and in every column and row that the way crosses, so no part is too thin to be found.
+fn Mould.peak_between(self, from: Point, to: Point) -> F64 {
+  var peak = @height_at(to.x, to.y)
+  (low, high) = (from.min(to), from.max(to))
+  for column in cell_before(low.x, @width) + 1..=cell_before(high.x, @width) {
+    y = mix(from.y, to.y, (F64(column) - from.x) / (to.x - from.x))
+    top = cell_before(y, @height)
+    peak = max(peak, mix(@cell(column, top), @cell(column, top + 1), y - F64(top)))
+  }
+
+  for row in cell_before(low.y, @height) + 1..=cell_before(high.y, @height) {
+    x = mix(from.x, to.x, (F64(row) - from.y) / (to.y - from.y))
+    left = cell_before(x, @width)
+    peak = max(peak, mix(@cell(left, row), @cell(left + 1, row), x - F64(left)))
+  }
+
+  peak
+}
+
+// The last column or row that isn't past a spot. Far ones are all empty, so a near one stands in.
+fn cell_before(at: F64, count: Size) -> Int { at.floor().to_int_clamped(-2, count) }
+
 // How far the mould reaches along each hole, when its highest point is `sunk` steps past the stop.
-pub fn Mould.reach(self, pose: Pose, sunk: Depth) -> List<Depth> {
+// If it's sliding to its pose, that's the furthest that it reaches on the way. The place that it's
+// leaving isn't measured again.
+pub fn Mould.reach(self, pose: Pose, sunk: Depth, sliding_from: Point? = none) -> List<Depth> {
   // No part goes further in than the hand has pushed it, so one that's right out touches nothing.
   claim result.size == hole_count and every reach in result { reach <= sunk }
 
   cells_per_pitch = F64(@width) / (@span * pose.size)
   across = turned(point(cells_per_pitch, 0.0), pose.degrees.to_radians())
-  List.filled_by(hole_count, hole => {
-    offset = position(hole) - pose.place
-    height = @height_at(across.dot(offset), across.cross(offset))
-    (height * F64(travel) - F64(travel - sunk)).round().to_int_clamped(0, sunk)
-  })
+  way = to_cells(pose.place - (sliding_from else pose.place), across)
+  middle = point(F64(@width - 1), F64(@height - 1)) / 2.0
+
+  // Most holes are too far from the middle to be met at all.
+  furthest = middle + point(1.0, 1.0) + way.abs()
+  var reaches = List.filled(hole_count, Depth(0))
+  for hole in 0..hole_count {
+    offset = to_cells(position(hole) - pose.place, across)
+    if offset.x.abs() > furthest.x or offset.y.abs() > furthest.y { continue }
+    spot = middle + offset
+    height = if sliding_from is none {
+      @height_at(spot.x, spot.y)
+    } else {
+      @peak_between(spot + way, spot)
+    }
+
+    reaches[hole] = (height * F64(travel) - F64(travel - sunk)).round().to_int_clamped(0, sunk)
+  }
+
+  reaches
 }
+
+// `across` points along the mould's rows, and its length is the number of cells in a pitch.
+fn to_cells(way: Point, across: Point) -> Point { point(across.dot(way), across.cross(way)) }

@@ -59,3 +59,39 @@ test "a slope's reach is its formula's in every pose, and nothing beyond its edg
     if not (-1.0 < column < 60.0 and -1.0 < row < 20.0) { expect reach[hole] == 0 }
   }
 }
+
+type Tenths = Int where -7 <= it <= 7
+
+// Between two of these stops a height changes by at most 2%. A slide can graze the blend between
+// four cells without meeting its top, which is at most a quarter of their twist higher.
+test "a slide reaches as far as the mould would if it stopped all along the way, and no further" (
+  levels: [Depth; 12],
+  degrees: Degrees,
+  across: Tenths,
+  down: Tenths,
+) {
+  mould = Mould { width: 4, height: 3, heights: levels.map(level => F64(level) / 100.0), span: 3.0 }
+  (start, end) = (point(F64(across), F64(down)) / 10.0, Pose { degrees: F64(degrees) })
+  stops = List.filled_by(100, i => {
+    mould.reach(Pose { ..end, place: start * (F64(i) / 100.0) }, travel)
+  })
+
+  twists = List.filled_by(20, i => {
+    (x, y) = (i % 5, i / 5)
+    (
+      mould.cell(x - 1, y - 1) + mould.cell(x, y) - mould.cell(x - 1, y) - mould.cell(x, y - 1)
+    ).abs()
+  })
+
+  at_start = mould.reach(Pose { ..end, place: start }, travel)
+  for hole, reach in mould.reach(end, travel, sliding_from: start) {
+    if position(hole).length() > 4.0 {
+      expect reach == 0
+      continue
+    }
+
+    furthest = stops.map(stop => stop[hole]).max() else panic("there are stops")
+    expect stops[0][hole] <= reach <= furthest + 3
+    expect twists.any(twist => F64(furthest - max(at_start[hole], reach)) <= 1.0 + 25.0 * twist)
+  }
+}

@@ -22,6 +22,10 @@ pub type Toy {
 }
   // The object that the board keeps its pins out of is the one in the hand, where it is now.
   claim if @hand is some(held) { @board.pressed == held.solid() }
+  // It only slides within a tick, so it holds no pin that it has gone past.
+  claim every pub method {
+    if old @hand?.sliding_from is none { @hand?.sliding_from is none }
+  }
   // An object that has been taken away holds no pin.
   claim if @hand is none {
     every reach in @board.pressed.reach { reach == 0 }
