@@ -1,3 +1,9 @@
+import ./hand { Stroke }
+import ./holes { position }
+import ./mould { Pose }
+import ./point { Point, point }
+import ./toy { Toy }
+
 test "long text is broken in two, as evenly as its words allow" {
   expect lines_of("  GO   ON ") == ["GO ON"]
   expect lines_of("GIDDYUP!") == ["GIDDYUP!"]
@@ -22,3 +28,22 @@ test "wide text and tall text are shrunk to fit the board, and a small mark stay
 }
 
 test "no ink makes no mould" { expect emboss(List.filled(4, false), 2, 2) is none }
+
+fn wake_of(mould: Mould, from: Point, to: Point) -> List<Int> {
+  var toy = Toy(7)
+  stroke = Stroke { mould: Frozen.of(mould), side: :back, pose: Pose { place: from }, aim: from }
+  toy.grab(Stroke { ..stroke, lift: 50 })
+  for _ in 0..10 { toy.tick() }
+  toy.drag(to)
+  toy.perform([])
+  toy.board.pins.map(pin => Int(pin.depth))
+}
+
+// Parts of ♢ and ♡ are inked like this.
+test "a slanting line of ink whose cells only meet at their corners leaves an unbroken wake" {
+  mould =
+    emboss(List.filled_by(900, cell => cell % 30 == cell / 30), 30, 30) else panic("it has ink")
+  for hole, depth in wake_of(mould, point(-20.0, 20.0), point(20.0, -20.0)) {
+    if position(hole).length() < 14.0 { expect depth >= 30 }
+  }
+}
