@@ -47,3 +47,25 @@ test "a slanting line of ink whose cells only meet at their corners leaves an un
     if position(hole).length() < 14.0 { expect depth >= 30 }
   }
 }
+
+type Slope = Int where -1 <= it <= 1
+type Slant = Int where -40 <= it <= 40
+
+test "any unbroken line of ink pushes every pin that passes between its ends" (
+  slopes: [Slope; 15],
+  slant: Slant,
+) {
+  var rows: List<Int> = [15]
+  for i, slope in slopes { rows.push(rows[i] + slope) }
+  inked = List.filled_by(16 * 31, cell => rows[cell % 16] == cell / 16)
+  mould = emboss(inked, 16, 31) else panic("it has ink")
+
+  // A cell is 0.8 pitches wide.
+  (left_end, right_end) = (point(-6.0, 0.0), point(6.0, 0.8 * F64(rows[15] - 15)))
+  way = point(F64(slant), 40.0)
+  for hole, depth in wake_of(mould, -way, way) {
+    place = position(hole)
+    is_between = way.cross(place - left_end) * way.cross(place - right_end) < 0.0
+    if is_between and place.y.abs() < 27.0 { expect depth >= 30 }
+  }
+}
