@@ -61,9 +61,28 @@ pub fn emboss(inked: [Bool], width: Size, height: Size) -> Mould? {
   require inked.size == width * height
 
   if not inked.has(true) { return none }
-  heights = distances_inside(inked, width, height).map(inside => rounded(inside, 2.5))
+  joined = join_corners(inked, width)
+  heights = distances_inside(joined, width, height).map(inside => rounded(inside, 2.5))
   span = F64(width) * min(largest_cell, min(widest / F64(width), tallest / F64(height)))
   Mould { width, height, heights, span }
+}
+
+// Where two inked cells only meet at a corner, this inks one beside them. Otherwise a slanting
+// hairline would have notches, which pins could pass through.
+fn join_corners(inked: [Bool], width: Size) -> List<Bool> {
+  var joined: List<Bool> = inked
+  for cell in width..inked.size {
+    if not inked[cell] { continue }
+    for side in [-1, 1] {
+      if 0 <= cell % width + side < width
+          and inked[cell - width + side]
+          and not inked[cell + side] {
+        joined[cell - width] = true
+      }
+    }
+  }
+
+  joined
 }
 
 // Roughly how far each cell is from the nearest that has no ink. One pass carries the distances
