@@ -4,7 +4,7 @@ import ./sculpt { rounded }
 
 // The letters are inked at this font size, in cells.
 pub const font_size = 56
-pub const margin = 3
+const margin = 3
 const line_height = 55
 const least_gap = 4
 
@@ -26,12 +26,12 @@ pub fn lines_of(text: Str) -> List<Text> {
   [best[0], best[1]]
 }
 
-// How many cells a line's ink goes above and below its baseline. Either is negative if it's all on
-// the other side, as an underscore is.
-pub data Ink { ascent: Int, descent: Int } where ascent + descent >= 0
+// How many cells wide a line's ink is, and how far it goes above and below its baseline. Either of
+// those is negative if it's all on the other side, as an underscore is.
+pub data Ink { width: Size, ascent: Int, descent: Int } where ascent + descent >= 0
 
-// Where each line's baseline goes, in a mould of this height.
-pub data Stack { baselines: List<Int>, height: Int }
+// Where each line's baseline goes, in a mould of this size.
+pub data Stack { baselines: List<Int>, width: Size, height: Size }
 
 pub fn stack(lines: [Ink]) -> Stack {
   require not lines.is_empty()
@@ -41,6 +41,9 @@ pub fn stack(lines: [Ink]) -> Stack {
   claim every i, line in lines {
     line.ascent < result.baselines[i] and result.baselines[i] + line.descent < result.height
   }
+
+  // Nor is one cut off at either end, however wide its line is.
+  claim every line in lines { line.width + 2 <= result.width }
 
   // No line runs into the next.
   claim every i in 1..lines.size {
@@ -53,7 +56,9 @@ pub fn stack(lines: [Ink]) -> Stack {
     baselines.push(baselines[next - 1] + room)
   }
 
-  Stack { baselines, height: baselines[lines.size - 1] + lines[lines.size - 1].descent + margin }
+  widest_line = lines.map(line => line.width).max() else panic("there's a line")
+  height = baselines[lines.size - 1] + lines[lines.size - 1].descent + margin
+  Stack { baselines, width: min(widest_line + 2 * margin, 2000), height }
 }
 
 // Raises the inked cells, and rounds their edges. It's none if there's no ink.

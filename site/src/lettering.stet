@@ -1,20 +1,18 @@
 // Inks typed text with the browser's fonts, so that any script can be pressed.
 import browser
-import ./emboss { Ink, emboss, font_size, lines_of, margin, stack }
+import ./emboss { Ink, emboss, font_size, lines_of, stack }
 import ./mould { Mould }
 
 // It's none if the text has nothing in it that shows.
 pub fn mould_of(text: Str) -> Mould? {
   lines = lines_of(text)
   sizes = lines.map(line => new_pen(1, 1).measure_text(line))
-  inked_widths = sizes.map(size => size.actual_bounding_box_left + size.actual_bounding_box_right)
   stacked = stack(sizes.map(ink_of))
-  width = cells((try inked_widths.max()) + F64(2 * margin))
-  height = cells(F64(stacked.height))
+  (width, height) = (stacked.width, stacked.height)
 
   pen = new_pen(width, height)
   for i, line in lines {
-    left = (F64(width) - inked_widths[i]) / 2.0 + sizes[i].actual_bounding_box_left
+    left = (F64(width) - inked_width(sizes[i])) / 2.0 + sizes[i].actual_bounding_box_left
     pen.fill_text(line, left, stacked.baselines[i])
   }
 
@@ -24,12 +22,17 @@ pub fn mould_of(text: Str) -> Mould? {
 
 fn ink_of(size: TextMetrics) -> Ink {
   Ink {
-    ascent: size.actual_bounding_box_ascent.ceil().to_int_clamped(-2000, 2000),
-    descent: size.actual_bounding_box_descent.ceil().to_int_clamped(-2000, 2000),
+    width: cells(inked_width(size)),
+    ascent: cells(size.actual_bounding_box_ascent),
+    descent: cells(size.actual_bounding_box_descent),
   }
 }
 
-fn cells(length: F64) -> Size { length.ceil().to_int_clamped(1, 2000) }
+fn inked_width(size: TextMetrics) -> F64 {
+  size.actual_bounding_box_left + size.actual_bounding_box_right
+}
+
+fn cells(length: F64) -> Int { length.ceil().to_int() else panic("text has a finite size") }
 
 fn new_pen(width: Size, height: Size) -> OffscreenCanvasRenderingContext2D {
   pen = OffscreenCanvas(width, height).get_context("2d") else panic("a new canvas has a 2D context")
