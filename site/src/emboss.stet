@@ -58,7 +58,7 @@ pub fn stack(lines: [Ink]) -> Stack {
 
   widest_line = lines.map(line => line.width).max() else panic("there's a line")
   height = baselines[lines.size - 1] + lines[lines.size - 1].descent + margin
-  Stack { baselines, width: min(widest_line + 2 * margin, 2000), height }
+  Stack { baselines, width: widest_line + 2 * margin, height }
 }
 
 // Raises the inked cells, and rounds their edges. It's none if there's no ink.
