@@ -12,6 +12,30 @@ test "long text is broken in two, as evenly as its words allow" {
   expect lines_of("   ") == [""]
 }
 
+test "a long word is cut in the middle, and long text takes three lines" {
+  expect lines_of("Congratulations") == ["Congratu", "lations"]
+  expect lines_of("Congratulations Tom") == ["Congratu", "lations", "Tom"]
+  expect lines_of("Well Congratulations") == ["Well", "Congratu", "lations"]
+  expect lines_of("Happy birthday Maria") == ["Happy", "birthday", "Maria"]
+  expect lines_of("Best of luck Grandma") == ["Best", "of luck", "Grandma"]
+}
+
+test "a word of 12 characters stays whole, and a third line is only taken if it's needed and helps" {
+  expect lines_of("Thanksgiving") == ["Thanksgiving"]
+  expect lines_of("I love you Grandma") == ["I love you", "Grandma"]
+  expect lines_of("Happy Anniversary") == ["Happy", "Anniversary"]
+  expect lines_of("Go on Christopher") == ["Go on", "Christopher"]
+  expect lines_of("Congratulations Al") == ["Congratu", "lations Al"]
+}
+
+test "a letter with its accent is one character, and so is an emoji" {
+  (e, flag, wave) = ("e\u{301}", "\u{1f1ee}\u{1f1f8}", "\u{1f44b}\u{1f3fd}")
+  expect lines_of("abcde{e}ghijkl") == ["abcde{e}ghijkl"]
+  expect lines_of("abcdef{e}ghijkl") == ["abcdef{e}", "ghijkl"]
+  expect lines_of("abcdef{flag}{wave}hijkl") == ["abcdef{flag}", "{wave}hijkl"]
+  expect lines_of("{e}t{e} {flag}{wave}") == ["{e}t{e} {flag}{wave}"]
+}
+
 test "ink rises from its edge to its middle, evenly on every side" {
   block = List.filled_by(81, cell => 1 <= cell % 9 <= 7 and 1 <= cell / 9 <= 7)
   mould = emboss(block, 9, 9) else panic("the block has ink")
