@@ -36,6 +36,80 @@ test "a letter with its accent is one character, and so is an emoji" {
   expect lines_of("{e}t{e} {flag}{wave}") == ["{e}t{e} {flag}{wave}"]
 }
 
+// A line ends before one character, and the next starts at that one or, past a space, the next.
+data Break { end: Int, start: Int }
+
+// Tries each choice of breaks that has every cut, the earliest first. It's none if there's no such.
+fn best_breaks(breaks: [Break], count: Int, size: Int) -> (List<Break>, Int)? {
+  var choices = List<List<Break>>()
+  for i, first in breaks {
+    if count == 1 { choices.push([first]) }
+    for second in breaks[i + 1..] {
+      if count == 2 { choices.push([first, second]) }
+    }
+  }
+
+  var best: (List<Break>, Int)? = none
+  for choice in choices {
+    if breaks.any(it => it.end == it.start and not choice.has(it)) { continue }
+    (first, last) = (choice[0], choice[count - 1])
+    length = max(max(first.end, last.end - first.start), size - last.start)
+    if length < (best.map(it => it.1) else size + 1) { best = (choice, length) }
+  }
+
+  best
+}
+
+fn model_breaks(breaks: [Break], size: Int) -> List<Break> {
+  if size <= 6 or breaks.is_empty() { return [] }
+  (one, length) = best_breaks(breaks, 1, size) else return breaks.filter(it => it.end == it.start)
+  (two, shorter) = best_breaks(breaks, 2, size) else return one
+  if length > 10 and shorter < length { two } else { one }
+}
+
+type WordSize = Int where 1 <= it <= 16
+type WordSizes = List<WordSize> where it.size <= 6
+
+const samples: List<Text> = [
+  "a",
+  "W",
+  "é",
+  "e\u{301}",
+  "_",
+  "\u{1f1ee}\u{1f1f8}",
+  "\u{1f469}\u{200d}\u{1f33e}",
+]
+
+test "any text is broken where a plain search says, with each character once, whole and in order" (
+  word_sizes: WordSizes,
+  first_sample: u8,
+  is_padded: Bool,
+) {
+  var characters = List<Text>(), breaks = List<Break>()
+  for i, size in word_sizes {
+    if i > 0 {
+      breaks.push(Break { end: characters.size, start: characters.size + 1 })
+      characters.push(" ")
+    }
+
+    middle = characters.size + size - size / 2
+    if size > 12 { breaks.push(Break { end: middle, start: middle }) }
+    for _ in 0..size {
+      characters.push(samples[(characters.size + first_sample) % samples.size])
+    }
+  }
+
+  var expected = List<Text>(), start = 0
+  for it in model_breaks(breaks, characters.size) {
+    expected.push(characters[start..it.end].join(""))
+    start = it.start
+  }
+
+  expected.push(characters[start..].join(""))
+  text = characters.join("")
+  expect lines_of(if is_padded { " {text} ".replace(" ", "  ") } else { text }) == expected
+}
+
 test "ink rises from its edge to its middle, evenly on every side" {
   block = List.filled_by(81, cell => 1 <= cell % 9 <= 7 and 1 <= cell / 9 <= 7)
   mould = emboss(block, 9, 9) else panic("the block has ink")
