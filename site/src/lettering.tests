@@ -1,6 +1,7 @@
-import test_tabs { css, wait }
-import ./helpers { looks_raised, open_board, point_at, press_at, row_depths, standing }
-import ./holes { row_spacing }
+import test_tabs { BrowserTab, css, wait }
+import ./helpers { all_depths, looks_raised, open_board, point_at, press_at, row_depths, standing }
+import ./holes { position, row_spacing }
+import ./point { Point }
 
 with test_tabs
 
@@ -54,4 +55,40 @@ test "one line's tails don't run into the next line's accents" {
   }
 
   expect 1 <= clear_count <= 4
+}
+
+// The corners of a run of rows that each have a pin well out.
+data Band { from: Point, to: Point }
+
+fn bands_of(tab: BrowserTab, text: Str) -> List<Band> {
+  tab.type("Letters to press", text)
+  tab.press("enter")
+  wait(600ms)
+  var bands = List<Band>()
+  for hole, depth in all_depths(tab) {
+    if depth < 60 { continue }
+    place = position(hole)
+    if edit bands.last() is some(band) and place.y - band.to.y < 1.0 {
+      band = Band { from: band.from.min(place), to: band.to.max(place) }
+    } else {
+      bands.push(Band { from: place, to: place })
+    }
+  }
+
+  bands
+}
+
+test "a greeting's lines are pressed apart, centered, and as large as their room allows" {
+  set_time_limit(2m)
+  (text, line_count, widest_line) =
+    each(("Congratulations", 2, 0), ("Congratulations Tom", 3, 0), ("Happy birthday Maria", 3, 1))
+
+  bands = bands_of(open_board(), text)
+  expect bands.size == line_count
+  for band in bands {
+    expect (band.from.x + band.to.x).abs() <= 1.5 and band.to.x <= bands[widest_line].to.x
+    expect band.from.y >= -26.0 and band.to.y <= 26.0
+  }
+
+  expect 38.0 <= bands[widest_line].to.x <= 44.0
 }
