@@ -92,3 +92,8 @@ test "a greeting's lines are pressed apart, centered, and as large as their room
 
   expect 38.0 <= bands[widest_line].to.x <= 44.0
 }
+
+test "lines that are shrunk a long way still have a row of pins between them" {
+  set_time_limit(2m)
+  expect bands_of(open_board(), "Happy WWWWWWWWWWWl").size == 2
+}
