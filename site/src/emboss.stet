@@ -98,6 +98,13 @@ pub fn stack(lines: [Ink]) -> Stack {
     result.baselines[i - 1] + lines[i - 1].descent < result.baselines[i] - lines[i].ascent
   }
 
+  // Once the mould is fitted to its room, which is 88 pitches wide and 60 rows tall, there's still
+  // a row of pins between them. The box never holds more than three lines.
+  claim every i in 1..lines.size {
+    gap = result.baselines[i] - lines[i].ascent - result.baselines[i - 1] - lines[i - 1].descent
+    gap >= 2 and 100 * gap >= result.width and (lines.size > 3 or 60 * gap >= result.height)
+  }
+
   var baselines: List<Int> = [margin + lines[0].ascent]
   for next in 1..lines.size {
     room = max(line_height, lines[next - 1].descent + least_gap + lines[next].ascent)
