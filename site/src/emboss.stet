@@ -107,13 +107,27 @@ pub fn stack(lines: [Ink]) -> Stack {
 
   var baselines: List<Int> = [margin + lines[0].ascent]
   for next in 1..lines.size {
+    invariant every i in 0..next { lines[i].ascent < baselines[i] }
+    invariant every i in 0..next {
+      baselines[i] + lines[i].descent <= baselines[next - 1] + lines[next - 1].descent
+    }
+
+    invariant every i in 1..next {
+      baselines[i - 1] + lines[i - 1].descent + least_gap <= baselines[i] - lines[i].ascent
+    }
+
     room = max(line_height, lines[next - 1].descent + least_gap + lines[next].ascent)
     baselines.push(baselines[next - 1] + room)
   }
 
-  widest_line = lines.map(line => line.width).max() else panic("there's a line")
-  height = baselines[lines.size - 1] + lines[lines.size - 1].descent + margin
-  Stack { baselines, width: widest_line + 2 * margin, height }
+  last = lines.size - 1
+  width = (lines.map(line => line.width).max() else panic("there's a line")) + 2 * margin
+  height = baselines[last] + lines[last].descent + margin
+
+  // The more the text will be shrunk, the wider its gaps have to be.
+  extra = max(max(width.ceil_div(100), height.ceil_div(58)) - least_gap, 0)
+  spread = List.filled_by(lines.size, i => baselines[i] + i * extra)
+  Stack { baselines: spread, width, height: height + last * extra }
 }
 
 // Raises the inked cells, and rounds their edges. It's none if there's no ink.
