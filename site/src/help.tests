@@ -23,6 +23,7 @@ test "the help lists the keys, and Escape closes it" {
   tab = open_page()
   tab.click("How to play")
   expect tab.has_text(role(:dialog), "Tap the board")
+  expect tab.texts(css("dialog dl"))[0].contains("Roll it flat Shift R")
   tab.press("escape")
   expect tab.count(role(:dialog)) == 0
 }

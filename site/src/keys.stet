@@ -22,7 +22,7 @@ pub const commands: List<Command<Action>> = [
   Command { id: :tilt_back, label: "Tilt it back", keys: "w" },
   Command { id: :tilt_forward, label: "Tilt it forward", keys: "s" },
   Command { id: :stand_up, label: "Stand it up", keys: "u" },
-  Command { id: :roll_flat, label: "Roll it flat", keys: "r" },
+  Command { id: :roll_flat, label: "Roll it flat", keys: "shift+r" },
   Command { id: :swap_side, label: "Press from the other side", keys: "f" },
   Command { id: :shrink, label: "Make the object smaller", keys: "a" },
   Command { id: :grow, label: "Make it larger", keys: "d" },

@@ -1,5 +1,7 @@
 import test_tabs { BrowserTab, css, wait }
-import ./helpers { canvas, looks_raised, open_board, open_page, point_at, row_depths, standing }
+import ./helpers {
+  all_depths, canvas, looks_raised, open_board, open_page, point_at, press_at, row_depths, standing,
+}
 import ./holes { Hole, columns, position }
 
 with test_tabs
@@ -69,7 +71,24 @@ test "each letter key does what the help says, and stops at its limit" {
   tab.click("Roll all out")
   wait(1500ms)
   expect tab.value("Tilt") == "0" and standing(tab) > 7000
+  tab.press("shift+r")
+  wait(1s)
+  expect standing(tab) == 0
+}
+
+test "only Shift+R rolls the board flat, and in the text box it types an R" {
+  set_time_limit(2m)
+  tab = open_board()
+  press_at(tab, 0.0, 0.0)
+  relief = all_depths(tab)
   tab.press("r")
+  wait(1s)
+  tab.type("Letters to press", "")
+  tab.press("shift+r")
+  wait(1s)
+  expect tab.value("Letters to press") == "R"
+  expect standing(tab) > 620 and all_depths(tab) == relief
+  tab.press_in(css(canvas), "shift+r")
   wait(1s)
   expect standing(tab) == 0
 }
