@@ -1,5 +1,5 @@
-import test_tabs { wait }
-import ./helpers { open_board, standing }
+import test_tabs { becomes_true, css, wait }
+import ./helpers { all_depths, is_object_in, open_board, press_at, standing }
 
 with test_tabs
 
@@ -26,4 +26,34 @@ test "the time that a tab spends hidden isn't made up when it comes back" {
   tab.show()
   wait(100ms)
   expect before < standing(tab) <= before + 2 * 1650
+}
+
+test "a horse from behind sends no pin back, during its walk or after it" {
+  set_time_limit(2m)
+  tab = open_board()
+  tab.click("Roll all out")
+  wait(1s)
+  always(
+    () => tab.has_text(css("#hint"), "Every pin is right out."),
+    () => {
+      tab.click("Send a horse")
+      expect becomes_true(500ms, () => is_object_in(tab))
+      wait(1500ms)
+    },
+  )
+
+  expect all_depths(tab) == List.filled(7200, 100)
+}
+
+test "standing the board up brings no fallen pin back" {
+  set_time_limit(2m)
+  tab = open_board()
+  press_at(tab, 0.0, 0.0)
+  tab.type("Tilt", "-60")
+  wait(4s)
+  fallen = all_depths(tab, tilt: -60)
+  expect 0 < standing(tab) < 100
+  tab.click("Stand it up")
+  wait(2s)
+  expect all_depths(tab) == fallen
 }
