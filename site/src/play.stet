@@ -19,6 +19,8 @@ pub type Holder = pointer(id: Int) | keyboard
 // swing under it.
 pub type Aim = place(Point) | spot(Point)
 
+// A Toy's claims don't see it being replaced, so what the controls call has claims of its own. Taps
+// are left to the tests, since the prover can't follow a var past their sound.
 pub var toy = opening_toy()
 pub var holder: Holder? = none
 
@@ -62,10 +64,16 @@ fn opening_toy() -> Toy {
   opening
 }
 
-pub fn roll_from(side: Side) { @toy.perform(routines.roll(mould_of(:rolling_pin), side)) }
+pub fn roll_from(side: Side) {
+  claim @toy.is_only_pushed_since(old @toy) and @toy.presses_from(side)
+
+  @toy.perform(routines.roll(mould_of(:rolling_pin), side))
+}
 
 // The horse goes left or right, and a little up or down.
 pub fn trot() {
+  claim @toy.is_only_pushed_since(old @toy) and @toy.presses_from(choice.side)
+
   heading = F64(60 + Random.below(61) + 180 * Random.below(2))
   @toy.perform(routines.trot(mould_of(:hoof), heading, choice.side))
 }
@@ -79,12 +87,17 @@ pub fn target_at(spot: Point) -> Target? {
 pub fn is_over_pins(spot: Point) -> Bool { target_at(spot)?.part == :pins }
 
 pub fn hover(wanted: Aim?) {
+  claim @toy.board.pins == old @toy.board.pins
+
   @kept_place = @last_place
   @aim = wanted
 }
 
 // There's one object, so it's refused while someone else has it.
 pub fn grab(by: Holder, place: Point) {
+  claim @toy.is_only_pushed_since(old @toy)
+  claim @toy.presses_from(choice.side) or identical(@toy, old @toy)
+
   if @holder is not none { return }
   @toy.grab(choice.stroke_at(place) else return)
   @holder = by
@@ -94,26 +107,39 @@ pub fn grab(by: Holder, place: Point) {
 
 // Drags the object this far, if this is who has it.
 pub fn drag(by: Holder, way: Point) {
+  claim @toy.board.pins == old @toy.board.pins
+
   if @holder != by { return }
   @kept_place = kept_in_frame(@kept_place + way)
   @toy.drag(@kept_place)
 }
 
 pub fn let_go(by: Holder) {
+  claim @toy.board.pins == old @toy.board.pins
+
   if @holder == by { drop() }
 }
 
 pub fn drop() {
+  claim @toy.board.pins == old @toy.board.pins
+
   @holder = none
   @toy.let_go()
 }
 
 pub fn press_letters() {
+  claim @toy.is_only_pushed_since(old @toy)
+  claim @toy.presses_from(choice.side) or identical(@toy, old @toy)
+
   choice.choose(:letters)
   @toy.perform([choice.stroke_at(point(0.0, 0.0)) else return])
 }
 
-pub fn lean(degrees: Int) { @toy.lean(degrees.clamp(-max_tilt, max_tilt)) }
+pub fn lean(degrees: Int) {
+  claim @toy.board.pins == old @toy.board.pins
+
+  @toy.lean(degrees.clamp(-max_tilt, max_tilt))
+}
 
 pub fn tap(place: Point) {
   @toy.tap(place, new_seed())

@@ -57,6 +57,16 @@ spec fn is_only_pushed(before: Pin, after: Pin, hand: Hand?) -> Bool {
   if held.stroke.side == :back { after.depth >= before.depth } else { after.depth <= before.depth }
 }
 
+// Whether all that has moved a pin since `before` is the object that was in its hand.
+pub spec fn Toy.is_only_pushed_since(self, before: Toy) -> Bool {
+  every pin in before.board.pins { is_only_pushed(pin, @board.pins[pin.hole], before.hand) }
+}
+
+// Whether the object in the hand, and each that's waiting, comes from this side.
+pub spec fn Toy.presses_from(self, side: Side) -> Bool {
+  @hand?.stroke.side == side and every stroke in @queue { stroke.side == side }
+}
+
 pub fn Toy.new(seed: u32) -> Toy {
   claim result.is_at_rest() and result.tilt == 0
   claim every pin in result.board.pins { pin.depth == 0 }
