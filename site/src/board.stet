@@ -6,6 +6,9 @@ import ./holes { Hole, hole_count, neighbors }
 pub const travel = 100
 pub type Depth = Int where 0 <= it <= travel
 
+// A depth for each hole.
+pub type Depths = List<Depth> where it.size == hole_count
+
 // Forces are in thousandths of a pin's weight.
 pub type Friction = Int where 200 <= it <= 1000
 
@@ -110,6 +113,12 @@ pub spec fn is_released(pins: [Pin], hole: Hole, solid: Solid, pull: Pull, jolts
   stuck_count = neighbors(hole).count(other => is_stuck(pins[other], pull, jolts))
   pull.abs() + jolts[hole] > pin.friction + 15 * stuck_count
     and is_free(solid, hole, if pull > 0 { pin.depth + 1 } else { pin.depth - 1 })
+}
+
+pub fn Board.depths(self) -> Depths {
+  claim every pin in @pins { result[pin.hole] == pin.depth }
+
+  @pins.map(pin => pin.depth)
 }
 
 pub fn Board.standing_count(self) -> Int { @pins.count(pin => pin.depth > 0) }

@@ -5,8 +5,16 @@ import ./point { Point, point, turned }
 
 // The heights run row by row. They're 0 where there's nothing, and 1 at the highest point. `span`
 // is the mould's width in pitches, at its natural size.
-pub data Mould { width: Size, height: Size, heights: List<F64>, span: F64 }
-  where heights.size == width * height
+pub data Mould {
+  width: Size,
+  height: Size,
+  heights: List<F64>,
+  span: F64,
+  // How many steps high the highest point is.
+  rise: Depth = travel,
+  // A cell's size across, divided by its size down.
+  cell_aspect: F64 = 1.0,
+} where heights.size == width * height
 
 // Where a mould is held. Its size is a multiple of the natural one, and it's turned clockwise.
 pub data Pose { place: Point = point(0.0, 0.0), size: F64 = 1.0, degrees: F64 = 0.0 }
@@ -62,7 +70,7 @@ fn Mould.peak_between(self, from: Point, to: Point) -> F64 {
 // The last column or row that isn't past a spot. Far ones are all empty, so a near one stands in.
 fn cell_before(at: F64, count: Size) -> Int { at.floor().to_int_clamped(-2, count) }
 
-// How far the mould reaches along each hole, when its highest point is `sunk` steps past the stop.
+// How far the mould reaches along each hole, when `sunk` hundredths of its rise are past the stop.
 // If it's sliding to its pose, that's the furthest that it reaches on the way. The place that it's
 // leaving isn't measured again.
 pub fn Mould.reach(self, pose: Pose, sunk: Depth, sliding_from: Point? = none) -> List<Depth> {
@@ -71,14 +79,15 @@ pub fn Mould.reach(self, pose: Pose, sunk: Depth, sliding_from: Point? = none) -
 
   cells_per_pitch = F64(@width) / (@span * pose.size)
   across = turned(point(cells_per_pitch, 0.0), pose.degrees.to_radians())
-  way = to_cells(pose.place - (sliding_from else pose.place), across)
+  way = @to_cells(pose.place - (sliding_from else pose.place), across)
   middle = point(F64(@width - 1), F64(@height - 1)) / 2.0
+  held_back = (travel - sunk) * @rise / travel
 
   // Most holes are too far from the middle to be met at all.
   furthest = middle + point(1.0, 1.0) + way.abs()
   var reaches = List.filled(hole_count, Depth(0))
   for hole in 0..hole_count {
-    offset = to_cells(position(hole) - pose.place, across)
+    offset = @to_cells(position(hole) - pose.place, across)
     if offset.x.abs() > furthest.x or offset.y.abs() > furthest.y { continue }
     spot = middle + offset
     height = if sliding_from is none {
@@ -87,11 +96,13 @@ pub fn Mould.reach(self, pose: Pose, sunk: Depth, sliding_from: Point? = none) -
       @peak_between(spot + way, spot)
     }
 
-    reaches[hole] = (height * F64(travel) - F64(travel - sunk)).round().to_int_clamped(0, sunk)
+    reaches[hole] = (height * F64(@rise) - F64(held_back)).round().to_int_clamped(0, sunk)
   }
 
   reaches
 }
 
 // `across` points along the mould's rows, and its length is the number of cells in a pitch.
-fn to_cells(way: Point, across: Point) -> Point { point(across.dot(way), across.cross(way)) }
+fn Mould.to_cells(self, way: Point, across: Point) -> Point {
+  point(across.dot(way), across.cross(way) * @cell_aspect)
+}
