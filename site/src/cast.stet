@@ -2,7 +2,7 @@
 import ./board { Depth, Depths }
 import ./holes { Hole, columns, hole_count, position, row_spacing }
 import ./mould { Mould }
-import ./point { Point }
+import ./point { Point, point }
 
 // It has no method that edits it, and other files can't write to it.
 pub type Cast { pub readonly depths: Depths }
@@ -30,6 +30,13 @@ fn Cast.bounds(self) -> Bounds {
     top: out[0],
     bottom: out[out.size - 1],
   }
+}
+
+// Where on the board the middle of the relief was.
+pub fn Cast.middle(self) -> Point {
+  bounds = @bounds()
+  across = position(bounds.left).x + position(bounds.right).x
+  point(across, position(bounds.top).y + position(bounds.bottom).y) / 2.0
 }
 
 // There's nothing beyond the edges of the board.

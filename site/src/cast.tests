@@ -1,10 +1,7 @@
 import random
 import ./board { travel }
-import ./hand { Stroke }
-import ./holes { hole_near, rows }
 import ./mould { Pose }
 import ./point { point, turned }
-import ./toy { Toy }
 
 fn cast_of(depth_at: fn(Point) -> Depth) -> Cast {
   Cast.of(List.filled_by(hole_count, hole => depth_at(position(hole)))) else panic("no pin is out")
@@ -45,6 +42,7 @@ test "held by its middle where it was taken, a cast reaches exactly the recorded
   seed: u32,
 ) {
   cast = rubble(corners, height, seed)
+  expect cast.middle() == middle_of(cast)
   expect cast.mould().reach(Pose { place: middle_of(cast) }, travel) == cast.depths
 }
 

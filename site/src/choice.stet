@@ -53,5 +53,5 @@ pub fn stroke_at(place: Point) -> Stroke? {
   }
 
   pose = Pose { place, size: F64(@size) / 100.0, degrees: F64(@turn) }
-  Stroke { mould, side: @side, pose, aim: place, lift }
+  Stroke { shape: :mould(mould), side: @side, pose, aim: place, lift }
 }

@@ -129,7 +129,13 @@ test "no ink makes no mould" { expect emboss(List.filled(4, false), 2, 2) is non
 
 fn wake_of(mould: Mould, from: Point, to: Point) -> List<Int> {
   var toy = Toy(7)
-  stroke = Stroke { mould: Frozen.of(mould), side: :back, pose: Pose { place: from }, aim: from }
+  stroke = Stroke {
+    shape: :mould(Frozen.of(mould)),
+    side: :back,
+    pose: Pose { place: from },
+    aim: from,
+  }
+
   toy.grab(Stroke { ..stroke, lift: 50 })
   for _ in 0..10 { toy.tick() }
   toy.drag(to)

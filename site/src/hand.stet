@@ -1,6 +1,6 @@
 // The hand that holds an object against the board. It pushes the object in, drags it after its aim,
 // and once it has been let go, finishes the print before it draws the object out.
-import ./board { Depth, Side, Solid, travel }
+import ./board { Depth, Depths, Side, Solid, travel }
 import ./mould { Mould, Pose }
 import ./point { Point, distance }
 
@@ -8,10 +8,23 @@ import ./point { Point, distance }
 const push_speed = 11
 const withdraw_speed = 34
 
+// A plate is eased in. Pins that are pushed one step at a time rub too lightly to drag any other.
+const plate_speed = 1
+
+// A mould can be held in any pose. A plate covers the board, and has a height for each hole.
+pub type Shape = mould(Frozen<Mould>) | plate(Frozen<Depths>)
+
+pub fn Shape.reach(self, pose: Pose, sunk: Depth, sliding_from: Point? = none) -> List<Depth> {
+  match self {
+    :mould(mould) => mould.reach(pose, sunk, sliding_from: sliding_from)
+    :plate(heights) => heights.value.map(height => Depth(max(height - (travel - sunk), 0)))
+  }
+}
+
 // One use of an object. While it's dragged it rides up by as much as `lift`, so that its wake is
 // lower than its print. `top_speed` is in pitches a tick.
 pub data Stroke {
-  mould: Frozen<Mould>,
+  shape: Shape,
   side: Side,
   pose: Pose,
   aim: Point,
@@ -25,7 +38,7 @@ pub type Phase = holding | finishing | withdrawing
 pub data Hand { stroke: Stroke, phase: Phase, sunk: Depth = 0, sliding_from: Point? = none }
 
 pub fn Hand.solid(self) -> Solid {
-  reach = @stroke.mould.reach(@stroke.pose, @sunk, sliding_from: @sliding_from)
+  reach = @stroke.shape.reach(@stroke.pose, @sunk, sliding_from: @sliding_from)
   Solid { side: @stroke.side, reach }
 }
 
@@ -90,5 +103,6 @@ fn Hand.next_push(self, speed: F64) -> (Phase, Depth) {
   is_printed = @phase == :finishing and speed == 0.0 and @sunk == travel
   if is_printed or @phase == :withdrawing { return (:withdrawing, max(@sunk - withdraw_speed, 0)) }
   wanted = travel - (speed * 160.0).to_int_clamped(0, @stroke.lift)
-  (@phase, wanted.clamp(@sunk - withdraw_speed, @sunk + push_speed))
+  most = if @stroke.shape is :plate(_) { plate_speed } else { push_speed }
+  (@phase, wanted.clamp(@sunk - withdraw_speed, @sunk + most))
 }

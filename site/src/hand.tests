@@ -5,7 +5,7 @@ type Coordinate = Int where -8000 <= it <= 8000
 
 fn stroke_between(from: Point, aim: Point, lift: Depth) -> Stroke {
   mould = Frozen.of(Mould { width: 1, height: 1, heights: [1.0], span: 4.0 })
-  Stroke { mould, side: :back, pose: Pose { place: from }, aim, lift }
+  Stroke { shape: :mould(mould), side: :back, pose: Pose { place: from }, aim, lift }
 }
 
 fn last_step(hand: Hand) -> Hand { hand.next_steps().last() else panic("a hand always steps") }

@@ -48,7 +48,7 @@ fn marks() -> List<Depth>? {
   }
 
   stroke = try choice.stroke_at(try @cursor)
-  stroke.mould.reach(stroke.pose, travel)
+  stroke.shape.reach(stroke.pose, travel)
 }
 
 fn new_seed() -> u32 { u32(Random.below(1_000_000)) }

@@ -6,7 +6,7 @@ import ./point { distance, point, turned }
 // A flat disk, which is 12 pitches across.
 fn puck(place: Point, side: Side = :back) -> Stroke {
   mould = Mould.cast(15.0, at => if at.length() < 0.8 { 1.0 } else { 0.0 })
-  Stroke { mould: Frozen.of(mould), side, pose: Pose { place }, aim: place }
+  Stroke { shape: :mould(Frozen.of(mould)), side, pose: Pose { place }, aim: place }
 }
 
 fn slab() -> Stroke {
@@ -94,7 +94,7 @@ test "an object that's held keeps its pins out while the rest fall" {
 test "an object that's been taken away holds no pin, even if its mould is too high" {
   tall = Mould { width: 2, height: 2, heights: [1.5, 1.5, 1.5, 1.5], span: 15.0 }
   var toy = Toy(7)
-  toy.perform([Stroke { ..slab(), mould: Frozen.of(tall) }])
+  toy.perform([Stroke { ..slab(), shape: :mould(Frozen.of(tall)) }])
   toy.lean(-60)
   settle(edit toy)
   expect toy.board.pins.all(pin => pin.friction >= 776 or pin.depth == 0)
@@ -203,7 +203,7 @@ test "a hairline pushes every pin that it crosses, however thin, fast or turned,
   (from, to) = (point(F64(ends[0]), F64(ends[1])), point(F64(ends[2]), F64(ends[3])))
   pose = Pose { place: from, degrees: F64(degrees) }
   var toy = if side == :back { Toy(7) } else { full_board() }
-  toy.grab(Stroke { mould, side, pose, aim: from, lift })
+  toy.grab(Stroke { shape: :mould(mould), side, pose, aim: from, lift })
   run(edit toy, 10)
   toy.drag(to)
   run(edit toy, ticks)
