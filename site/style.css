@@ -84,7 +84,7 @@ aside {
   border-left: 1px solid rgb(255 255 255 / 0.07);
 }
 
-.drawer {
+.drawer, .shelf {
   display: grid;
   grid-template-columns: repeat(4, minmax(0, 1fr));
   gap: 4px;
@@ -94,7 +94,7 @@ aside {
   box-shadow: inset 0 1px rgb(255 214 160 / 0.35), 0 6px 14px rgb(0 0 0 / 0.45);
 }
 
-.drawer button {
+:is(.drawer, .shelf) button {
   display: grid;
   justify-items: center;
   gap: 0.2rem;
@@ -106,7 +106,7 @@ aside {
   box-shadow: inset 2px 3px 7px rgb(0 0 0 / 0.65);
 }
 
-.drawer canvas {
+:is(.drawer, .shelf) canvas {
   width: 3.4rem;
   height: 3.4rem;
   object-fit: contain;
@@ -114,13 +114,20 @@ aside {
   transition: scale 0.15s;
 }
 
-.drawer button:hover canvas { scale: 1.1 }
+:is(.drawer, .shelf) button:hover canvas { scale: 1.1 }
 
-.drawer button[aria-pressed="true"] {
+:is(.drawer, .shelf) button[aria-pressed="true"] {
   color: #fff3d0;
   background: #2c5c4b;
   box-shadow: inset 0 0 0 2px var(--brass);
 }
+
+.casts { display: grid; gap: 0.5rem }
+.shelf { grid-template-columns: repeat(6, minmax(0, 1fr)) }
+.casts .shelf button { padding-block: 0.3rem 0.15rem; gap: 0; white-space: nowrap }
+.casts .shelf :is(canvas, .vacant) { width: 2.5rem; height: 2.5rem }
+.shelf button:disabled { opacity: 1; color: #84998c; background: #112620 }
+.shelf .vacant { border: 2px dashed #3d5a4e; border-radius: 50%; scale: 0.65 }
 
 .letters { display: flex; flex-direction: row; gap: 0.5rem }
 .letters input { flex: 1; min-width: 0 }

@@ -1,6 +1,7 @@
 import icons { Icon }
 import widgets/toasts
 import widgets/tooltips
+import ./cast_shelf { CastShelf }
 import ./controls { FinishPicker, PressSettings, Routines }
 import ./cutaway { Cutaway }
 import ./drawer { Drawer, Letters }
@@ -39,6 +40,7 @@ view Page() {
     <aside aria-label="Things to press">
       <Drawer/>
       <Letters/>
+      <CastShelf/>
       <PressSettings/>
       <FinishPicker/>
       <Routines/>

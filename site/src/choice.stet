@@ -1,5 +1,6 @@
 // What the player has taken from the drawer, and how they're holding it.
 import ./board { Depth, Side }
+import ./cast { Cast }
 import ./hand { Stroke }
 import ./lettering
 import ./mould { Mould, Pose }
@@ -12,7 +13,7 @@ const first_text = "NEIGH"
 pub const smallest = 50
 pub const largest = 200
 
-pub type Item = thing(Thing) | letters
+pub type Item = thing(Thing) | letters | cast(Cast)
 pub type Percent = Int where smallest <= it <= largest
 pub type Turn = Int where -180 <= it <= 180
 
@@ -25,6 +26,9 @@ pub var letters = cast_letters(first_text)
 
 // Casting a mould takes a while, so each is cast just once.
 live moulds = Thing.all.map(it => Frozen.of(it.mould()))
+
+pub live cast: Cast? = if @item is :cast(chosen) { chosen } else { none }
+live cast_mould = @cast.map(it => Frozen.of(it.mould()))
 
 pub fn mould_of(wanted: Thing) -> Frozen<Mould> { @moulds[Int(wanted)] }
 
@@ -50,6 +54,7 @@ pub fn stroke_at(place: Point) -> Stroke? {
   (mould, lift) = match @item {
     :thing(thing) => (mould_of(thing), thing.lift)
     :letters => (try @letters, Depth(50))
+    :cast(_) => (try @cast_mould, Depth(50))
   }
 
   pose = Pose { place, size: F64(@size) / 100.0, degrees: F64(@turn) }

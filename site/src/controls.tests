@@ -25,7 +25,11 @@ test "no button or setting moves a pin, apart from those that press or tap" {
   set_time_limit(4m)
   tab = open_ruin()
   (ruin, count) = (all_depths(tab, tilt: -35), standing(tab))
-  for label in tab.texts(css("button")) {
+
+  // The shelf gets a cast to choose. Its empty places can't be clicked.
+  tab.press("c")
+  wait(3s)
+  for label in tab.texts(css("button:not(.shelf :disabled)")) {
     if label.is_empty() or movers.has(label) { continue }
     tab.click(label)
     expect standing(tab) == count

@@ -15,7 +15,7 @@ pub view Drawer() {
   </div>
 }
 
-view Compartment(item: Item, label: Str, mould: Frozen<Mould>?) {
+pub view Compartment(item: Item, label: Str, mould: Frozen<Mould>?) {
   <button class="plain" aria-pressed={item == choice.item} on.click={choice.choose(item)}>
     <canvas
       aria-hidden="true"

@@ -21,8 +21,8 @@ pub fn Shape.reach(self, pose: Pose, sunk: Depth, sliding_from: Point? = none) -
   }
 }
 
-// One use of an object. While it's dragged it rides up by as much as `lift`, so that its wake is
-// lower than its print. `top_speed` is in pitches a tick.
+// One use of an object. While it's dragged it rides up by as much as `lift` hundredths of its rise,
+// so that its wake is lower than its print. `top_speed` is in pitches a tick.
 pub data Stroke {
   shape: Shape,
   side: Side,

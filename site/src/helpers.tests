@@ -89,3 +89,20 @@ pub fn color_near(tab: BrowserTab, x: F64, y: F64, depth: Depth, tilt: Tilt = 0)
 pub fn looks_raised(tab: BrowserTab, x: F64, y: F64, tilt: Tilt = 0) -> Bool {
   color_near(tab, x, y, 90, tilt: tilt).g > 98
 }
+
+pub fn roll(tab: BrowserTab, button: Str) {
+  tab.click(button)
+  wait(1s)
+}
+
+// The places on the shelf that have a cast.
+pub fn cast_names(tab: BrowserTab) -> List<Text> { tab.texts(css(".shelf button:enabled")) }
+
+pub fn chosen(tab: BrowserTab) -> List<Text> {
+  tab.texts(css(".drawer [aria-pressed=true], .shelf [aria-pressed=true]"))
+}
+
+// A toast ends with the button that dismisses it.
+pub fn last_message(tab: BrowserTab) -> Text {
+  (tab.texts(css(".toast")).last() else "").replace(" ×", "")
+}

@@ -1,5 +1,6 @@
 // Playing with the keyboard.
 import widgets/shortcuts { Command }
+import ./casting
 import ./choice
 import ./frame { kept_in_frame }
 import ./play
@@ -16,6 +17,7 @@ pub type Action =
   | turn_left
   | turn_right
   | roll_flat
+  | take_cast
 
 pub const commands: List<Command<Action>> = [
   Command { id: :tap, label: "Tap the board", keys: "t" },
@@ -23,6 +25,7 @@ pub const commands: List<Command<Action>> = [
   Command { id: :tilt_forward, label: "Tilt it forward", keys: "s" },
   Command { id: :stand_up, label: "Stand it up", keys: "u" },
   Command { id: :roll_flat, label: "Roll it flat", keys: "shift+r" },
+  Command { id: :take_cast, label: "Take a cast", keys: "c" },
   Command { id: :swap_side, label: "Press from the other side", keys: "f" },
   Command { id: :shrink, label: "Make the object smaller", keys: "a" },
   Command { id: :grow, label: "Make it larger", keys: "d" },
@@ -41,6 +44,7 @@ pub fn on_page(event: KeyEvent) {
     :tilt_forward => play.lean(play.toy.wanted_tilt + 5)
     :stand_up => play.lean(0)
     :roll_flat => if not event.repeat { play.roll_from(:front) }
+    :take_cast => if not event.repeat { casting.take_cast() }
     :swap_side => if not event.repeat {
       choice.press_from(if choice.side == :back { :front } else { :back })
     }

@@ -45,6 +45,17 @@ fn Mould.height_at(self, x: F64, y: F64) -> F64 {
   mix(upper, lower, y - F64(top))
 }
 
+// The same shape in the middle of a square grid of square cells, as the drawer's things are.
+pub fn Mould.squared(self) -> Mould {
+  cells_across = 1.1 * max(F64(@width), F64(@height) / @cell_aspect)
+  Mould.cast(@span * cells_across / F64(@width), place => {
+    spot = @middle() + @to_cells(place, point(cells_across / 2.0, 0.0))
+    @height_at(spot.x, spot.y)
+  })
+}
+
+fn Mould.middle(self) -> Point { point(F64(@width - 1), F64(@height - 1)) / 2.0 }
+
 fn mix(from: F64, to: F64, part: F64) -> F64 { from + (to - from) * part }
 
 // The greatest height that's met on the straight way from one spot to another. It's measured at the
@@ -80,7 +91,7 @@ pub fn Mould.reach(self, pose: Pose, sunk: Depth, sliding_from: Point? = none) -
   cells_per_pitch = F64(@width) / (@span * pose.size)
   across = turned(point(cells_per_pitch, 0.0), pose.degrees.to_radians())
   way = @to_cells(pose.place - (sliding_from else pose.place), across)
-  middle = point(F64(@width - 1), F64(@height - 1)) / 2.0
+  middle = @middle()
   held_back = (travel - sunk) * @rise / travel
 
   // Most holes are too far from the middle to be met at all.

@@ -1,0 +1,34 @@
+// The shelf of casts, and its buttons.
+import ./casting
+import ./drawer { Compartment }
+import ./play
+import ./shelf { name_of, place_count }
+
+pub view CastShelf() {
+  <div class="casts" role="group" aria-label="The shelf of casts">
+    <div class="shelf">
+      for place in 0..place_count {
+        if casting.shelf.casts[place] is some(cast) {
+          <Compartment
+            key={cast}
+            item={:cast(cast)}
+            label={name_of(place)}
+            mould={Frozen.of(cast.mould().squared())}
+          />
+        } else {
+          <button class="plain" disabled><span class="vacant"></span>{name_of(place)}</button>
+        }
+      }
+    </div>
+    <div class="buttons">
+      // The board lets go of the keyboard's object if it loses the focus.
+      <button
+        id="take-cast"
+        on.mousedown={if play.holder == :keyboard { event.prevent_default() }}
+        on.click={casting.take_cast()}
+      >
+        "Take a cast"
+      </button>
+    </div>
+  </div>
+}

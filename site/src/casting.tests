@@ -1,0 +1,105 @@
+import test_tabs { BrowserTab, css, wait }
+import ./helpers {
+  all_depths, canvas, cast_names, chosen, is_object_in, last_message, open_board, open_page,
+  point_at, press_at, roll, standing,
+}
+import ./holes { hole_near, position }
+import ./point { Point, distance, point }
+
+with test_tabs
+
+test "C takes a cast, moves no pin, and leaves the chosen object chosen" {
+  set_time_limit(2m)
+  tab = open_board()
+  expect tab.texts(css(".shelf button:disabled"))
+    == ["Cast 1", "Cast 2", "Cast 3", "Cast 4", "Cast 5", "Cast 6"]
+  tab.click("Paw")
+  press_at(tab, 10.0, 0.0)
+  relief = all_depths(tab)
+  tab.press("c")
+  wait(300ms)
+  expect cast_names(tab) == ["Cast 1"] and last_message(tab) == "Cast 1 is on the shelf."
+  expect chosen(tab) == ["Paw"] and all_depths(tab) == relief
+}
+
+test "C in the text box takes no cast, and nor does Ctrl+C, or C that's held down" {
+  set_time_limit(2m)
+  tab = open_page()
+  wait(300ms)
+  tab.type("Letters to press", "cC")
+  tab.press_in(css(canvas), "ctrl+c")
+  expect cast_names(tab).is_empty()
+  tab.key_down("c")
+  wait(300ms)
+  tab.key_repeat("c")
+  expect cast_names(tab) == ["Cast 1"]
+}
+
+test "taking a cast doesn't interrupt a horse, or an object that's held" {
+  set_time_limit(2m)
+  tab = open_page()
+  wait(300ms)
+  tab.click("Take a cast")
+  wait(1500ms)
+  expect 2400 < standing(tab) < 2800
+  tab.focus(css(canvas))
+  tab.key_down("space")
+  wait(300ms)
+  tab.click("Take a cast")
+  tab.press("c")
+  wait(500ms)
+  expect cast_names(tab) == ["Cast 1", "Cast 2"] and is_object_in(tab)
+}
+
+test "a cast is pressed wherever it's aimed, from either side" {
+  set_time_limit(2m)
+  tab = open_board()
+  tab.click("Fingertip")
+  press_at(tab, -30.0, -20.0)
+  tab.click("Take a cast")
+  roll(tab, "Roll flat")
+  tab.click("Cast 1")
+  expect chosen(tab) == ["Cast 1"]
+  press_at(tab, 20.0, 10.0)
+  printed = all_depths(tab)
+  expect printed[hole_near(point(20.0, 10.0))] > 50
+  for hole, depth in printed {
+    if distance(position(hole), point(20.0, 10.0)) > 7.0 { expect depth == 0 }
+  }
+
+  roll(tab, "Roll all out")
+  tab.click("In front")
+  press_at(tab, 0.0, 0.0, depth: 100)
+  tab.click("Behind")
+  carved = all_depths(tab)
+  expect carved[hole_near(point(0.0, 0.0))] < 50
+  for hole, depth in carved {
+    if position(hole).length() > 7.0 { expect depth == 100 }
+  }
+}
+
+test "a cast is turned about the middle of its relief, and isn't mirrored from in front" {
+  set_time_limit(2m)
+  (side, start) = each(("Behind", 0), ("In front", 100))
+  tab = open_board()
+  press_at(tab, 0.0, 10.0)
+  tab.click("Fingertip")
+  press_at(tab, 0.0, -20.0)
+  tab.click("Take a cast")
+  roll(tab, if start == 0 { "Roll flat" } else { "Roll all out" })
+  tab.click("Cast 1")
+  tab.click(side)
+  tab.type("Turn", "90")
+  press_at(tab, 0.0, 0.0, depth: start)
+  tab.click("Behind")
+  var moved = List<Point>()
+  for hole, depth in all_depths(tab) {
+    if depth != start { moved.push(position(hole)) }
+  }
+
+  (tip, hoof) = (moved.filter(place => place.x > 13.0), moved.filter(place => place.x <= 13.0))
+  middle = point(tip.sum(place => place.x), tip.sum(place => place.y)) / F64(tip.size)
+  expect distance(middle, point(21.0, 0.0)) < 2.0
+  expect hoof.count(place => place.x < 0.0) > hoof.size * 3 / 4
+  expect moved.all(place => place.y.abs() <= 17.0)
+}
