@@ -1,4 +1,5 @@
 import icons { Icon }
+import widgets/dialog
 import widgets/toasts
 import widgets/tooltips
 import ./cast_shelf { CastShelf }
@@ -46,6 +47,7 @@ view Page() {
       <Routines/>
       <Cutaway/>
     </aside>
+    <dialog.ConfirmDialog/>
     <toasts.ToastList/>
     <tooltips.Tooltips/>
   </main>

@@ -1,5 +1,6 @@
 // The shelf of casts, and its buttons.
 import ./casting
+import ./choice
 import ./drawer { Compartment }
 import ./play
 import ./shelf { name_of, place_count }
@@ -28,6 +29,10 @@ pub view CastShelf() {
         on.click={casting.take_cast()}
       >
         "Take a cast"
+      </button>
+      <button disabled={choice.cast is none} on.click={play.put_back()}>"Put back"</button>
+      <button disabled={choice.cast is none} on.click={casting.ask_to_throw_away()}>
+        "Throw away"
       </button>
     </div>
   </div>

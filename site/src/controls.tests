@@ -8,7 +8,7 @@ with test_tabs
 type Press = click | space | letters | horse
 type Knock = button | key | right_click
 
-const movers: List<Text> = ["Tap", "Press letters", "Roll flat", "Roll all out", "Send a horse"]
+const movers: List<Text> = ["Tap", "Press letters", "Roll flat", "Roll all out", "Send a horse", "Put back"]
 
 // A slab that has half fallen, and is still tilted. No new or earlier board looks like it.
 fn open_ruin() -> BrowserTab {
@@ -32,6 +32,7 @@ test "no button or setting moves a pin, apart from those that press or tap" {
   for label in tab.texts(css("button:not(.shelf :disabled)")) {
     if label.is_empty() or movers.has(label) { continue }
     tab.click(label)
+    if label == "Throw away" { tab.click("Throw it away") }
     expect standing(tab) == count
   }
 

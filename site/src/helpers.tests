@@ -102,7 +102,13 @@ pub fn chosen(tab: BrowserTab) -> List<Text> {
   tab.texts(css(".drawer [aria-pressed=true], .shelf [aria-pressed=true]"))
 }
 
-// A toast ends with the button that dismisses it.
+// The newest toast comes first, and ends with the button that dismisses it.
 pub fn last_message(tab: BrowserTab) -> Text {
-  (tab.texts(css(".toast")).last() else "").replace(" ×", "")
+  (tab.texts(css(".toast")).first() else "").replace(" ×", "")
+}
+
+pub fn discard(tab: BrowserTab, name: Str) {
+  tab.click(name)
+  tab.click("Throw away")
+  tab.click("Throw it away")
 }

@@ -78,6 +78,12 @@ pub fn trot() {
   @toy.perform(routines.trot(mould_of(:hoof), heading, choice.side))
 }
 
+pub fn put_back() {
+  claim @toy.is_only_pushed_since(old @toy)
+
+  @toy.perform(routines.put_back(choice.cast else return))
+}
+
 pub fn place_at(spot: Point) -> Point { aiming.aim_at(Camera(@toy.tilt), spot, choice.side) }
 
 pub fn target_at(spot: Point) -> Target? {
