@@ -127,6 +127,7 @@ aside {
 .casts .shelf button { padding-block: 0.3rem 0.15rem; gap: 0; white-space: nowrap }
 .casts .shelf :is(canvas, .vacant) { width: 2.5rem; height: 2.5rem }
 .shelf button:disabled { opacity: 1; color: #84998c; background: #112620 }
+.shelf button[data-tip] { color: #ffbf8f; outline: 1px dashed; outline-offset: -3px }
 .shelf .vacant { border: 2px dashed #3d5a4e; border-radius: 50%; scale: 0.65 }
 
 .letters { display: flex; flex-direction: row; gap: 0.5rem }

@@ -15,6 +15,7 @@ pub view CastShelf() {
             item={:cast(cast)}
             label={name_of(place)}
             mould={Frozen.of(cast.mould().squared())}
+            data-tip={if casting.is_stored(cast) { none } else { "Kept for this visit only" }}
           />
         } else {
           <button class="plain" disabled><span class="vacant"></span>{name_of(place)}</button>

@@ -1,20 +1,50 @@
 // The casts that the player has taken.
+import storage
 import widgets/dialog
 import widgets/toasts
 import ./cast { Cast }
+import ./cast_store
 import ./choice
 import ./play
-import ./shelf { Refusal, Shelf, name_of }
+import ./shelf { Placed, Refusal, Shelf, name_of }
 
-pub var shelf = Shelf()
+var stored = cast_store.load()
+
+// The casts that the browser wouldn't store, which stay for this visit.
+var unstored: List<Placed> = []
+
+pub live shelf = Shelf.of(@stored + @unstored)
+live other_tabs = storage.watch(cast_store.prefix, on.outside_change: read_again())
+
+pub fn is_stored(cast: Cast) -> Bool { @stored.any(placed => placed.cast == cast) }
+
+fn read_again() {
+  @stored = cast_store.load()
+  @unstored = @unstored.filter(placed => not is_stored(placed.cast))
+  if choice.cast is some(cast) and @shelf.place_of(cast) is none { choice.choose(:thing(:hoof)) }
+}
+
+fn keep(placed: Placed) {
+  @unstored.retain(other => other.cast != placed.cast)
+  if not cast_store.save(placed) { @unstored.push(placed) }
+}
 
 pub fn take_cast() {
-  place = @shelf.add(play.toy.board.depths()) catch refusal {
+  // This tab may not have heard yet of what another has done.
+  read_again()
+  placed = @shelf.admit(play.toy.board.depths()) catch refusal {
     toasts.show(reason_for(refusal))
     return
   }
 
-  toasts.show("{name_of(place)} is on the shelf.", kind: :success, duration: 2s)
+  keep(placed)
+  read_again()
+  name = name_of(placed.place)
+  if is_stored(placed.cast) {
+    toasts.show("{name} is on the shelf.", kind: :success, duration: 2s)
+  } else {
+    toasts.show("This browser couldn't store {name}. It stays for this visit only.", kind: :warning)
+  }
 }
 
 table reason_for(refusal: Refusal) -> Text {
@@ -43,7 +73,25 @@ pub action ask_to_throw_away() {
   Window.focus("take-cast")
 }
 
+// It goes by the cast and not its place, which another tab may have refilled meanwhile.
 fn throw_away(cast: Cast) {
-  @shelf.empty(@shelf.place_of(cast) else return)
-  choice.choose(:thing(:hoof))
+  read_again()
+  settle_places()
+  @unstored.retain(placed => placed.cast != cast)
+  _ = cast_store.remove(cast)
+  read_again()
+  if is_stored(cast) {
+    toasts.show("This browser couldn't throw the cast away.", kind: :error)
+  }
+}
+
+// A cast that had to make way is given the place where it stands, so that it keeps its number when
+// another place is emptied.
+fn settle_places() {
+  shown = copy @shelf
+  for placed in @stored + @unstored {
+    if shown.place_of(placed.cast) is some(place) and place != placed.place {
+      keep(Placed { ..placed, place })
+    }
+  }
 }

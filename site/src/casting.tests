@@ -133,6 +133,15 @@ test "Put back restores every pin within five seconds, whatever the board and th
   expect [tab.value("Size"), tab.value("Turn")] == ["50", "45"]
   tab.click("Behind")
   expect all_depths(tab) == relief
+
+  // The board starts afresh with the horse, but the cast is still there.
+  tab.reload()
+  wait(1500ms)
+  expect 2400 < standing(tab) < 2800 and cast_names(tab) == ["Cast 1"]
+  tab.click("Cast 1")
+  tab.click("Put back")
+  wait(4s)
+  expect all_depths(tab) == relief
 }
 
 test "Put back leaves a board tilted, and only its loose pins fall" {
@@ -209,4 +218,6 @@ test "Put back goes on to its end when its cast is thrown away" {
   expect is_object_in(tab) and cast_names(tab).is_empty()
   wait(3500ms)
   expect all_depths(tab) == relief
+  tab.reload()
+  expect cast_names(tab).is_empty()
 }

@@ -8,7 +8,9 @@ with test_tabs
 type Press = click | space | letters | horse
 type Knock = button | key | right_click
 
-const movers: List<Text> = ["Tap", "Press letters", "Roll flat", "Roll all out", "Send a horse", "Put back"]
+const movers: List<Text> = [
+  "Tap", "Press letters", "Roll flat", "Roll all out", "Send a horse", "Put back",
+]
 
 // A slab that has half fallen, and is still tilted. No new or earlier board looks like it.
 fn open_ruin() -> BrowserTab {

@@ -15,8 +15,8 @@ pub view Drawer() {
   </div>
 }
 
-pub view Compartment(item: Item, label: Str, mould: Frozen<Mould>?) {
-  <button class="plain" aria-pressed={item == choice.item} on.click={choice.choose(item)}>
+pub view Compartment(item: Item, label: Str, mould: Frozen<Mould>?, ...button) {
+  <button class="plain" aria-pressed={item == choice.item} on.click={choice.choose(item)} ...>
     <canvas
       aria-hidden="true"
       on.mount={if mould is some(shape) { paint(element, shape.value) }}

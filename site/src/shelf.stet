@@ -1,4 +1,4 @@
-// The shelf of casts, as one tab shows it.
+// The shelf of casts.
 import ./board { Depths }
 import ./cast { Cast }
 
@@ -7,23 +7,37 @@ pub type Place = Int where 0 <= it < place_count
 
 pub fn name_of(place: Place) -> Text { "Cast {place + 1}" }
 
+// A cast, and the place that it was given.
+pub data Placed { cast: Cast, place: Place }
+
 pub type Refusal = no_pin_out | already_taken(Place) | full
 
 pub type Shelf { pub readonly casts: [Cast?; place_count] }
 
-pub fn Shelf.new() -> Shelf { Shelf { casts: [none; place_count] } }
+// Two tabs can give out one place, if neither has heard of the other's cast. Then the earlier in
+// the list has it, and the later takes the first empty place, or waits out of sight for one.
+pub fn Shelf.of(all: [Placed]) -> Shelf {
+  var shelf = Shelf { casts: [none; place_count] }
+  for placed in all {
+    if shelf.casts[placed.place] is none { shelf.casts[placed.place] = placed.cast }
+  }
+
+  for placed in all {
+    if shelf.place_of(placed.cast) is none and shelf.first_empty() is some(place) {
+      shelf.casts[place] = placed.cast
+    }
+  }
+
+  shelf
+}
 
 pub fn Shelf.place_of(self, cast: Cast) -> Place? { Place(try @casts.find_where(it => it == cast)) }
 
 fn Shelf.first_empty(self) -> Place? { Place(try @casts.find_where(it => it is none)) }
 
-// Puts a cast of these depths in the first empty place.
-pub fn Shelf.add(edit self, depths: Depths) -> Place {
+// Gives a cast of these depths the first empty place.
+pub fn Shelf.admit(self, depths: Depths) -> Placed {
   cast = Cast.of(depths) else fail Refusal.no_pin_out
   if @place_of(cast) is some(twin) { fail Refusal.already_taken(twin) }
-  place = @first_empty() else fail Refusal.full
-  @casts[place] = cast
-  place
+  Placed { cast, place: @first_empty() else fail Refusal.full }
 }
-
-pub fn Shelf.empty(edit self, place: Place) { @casts[place] = none }
