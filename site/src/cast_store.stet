@@ -18,10 +18,10 @@ data Stored { place: Place, depths: Depths, seal: Text }
 Stored is Json { is_saved = true }
 
 fn digest(bytes: [u8]) -> Text { codec.hex(sha256(bytes)) }
-fn key_of(cast: Cast) -> Text { prefix + digest(cast.depths.map(depth => u8(depth))) }
+pub fn key_of(cast: Cast) -> Text { prefix + digest(cast.depths.map(depth => u8(depth))) }
 fn seal_of(key: Str, place: Place) -> Text { digest("{key} {place}") }
 
-fn text_of(placed: Placed) -> Text {
+pub fn text_of(placed: Placed) -> Text {
   seal = seal_of(key_of(placed.cast), placed.place)
   json.encode(Stored { place: placed.place, depths: placed.cast.depths, seal })
 }

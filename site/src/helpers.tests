@@ -2,9 +2,12 @@
 import test_tabs { BrowserTab, TestColor, css, open_blank_tab, wait }
 import ./board { Depth }
 import ./camera { Camera, head_height, picture_width }
+import ./cast { Cast }
+import ./cast_store { key_of, text_of }
 import ./forces { Tilt }
-import ./holes { columns, position, rows }
+import ./holes { columns, hole_count, position, rows }
 import ./point { Point, point }
+import ./shelf { Place, Placed }
 
 pub const canvas = "#board"
 
@@ -111,4 +114,18 @@ pub fn discard(tab: BrowserTab, name: Str) {
   tab.click(name)
   tab.click("Throw away")
   tab.click("Throw it away")
+}
+
+// A cast that has the pins within 5 of the middle at one depth, and the rest at 0.
+pub fn disk(height: Depth) -> Cast {
+  depths = List.filled_by(hole_count, hole => {
+    if position(hole).length() <= 5.0 { height } else { Depth(0) }
+  })
+
+  Cast.of(depths) else panic("no pin is out")
+}
+
+// Stores a cast as another tab would.
+pub fn store_cast(tab: BrowserTab, cast: Cast, place: Place, is_heard: Bool = true) {
+  tab.store(:unsent, key_of(cast), text_of(Placed { cast, place }), is_heard: is_heard)
 }
