@@ -1,7 +1,7 @@
 import test_tabs { BrowserTab, css, wait }
 import ./helpers {
   all_depths, canvas, cast_names, chosen, is_object_in, last_message, open_board, open_page,
-  point_at, press_at, roll, standing, discard,
+  point_at, press_at, roll, row_depths, standing, discard, disk, store_cast,
 }
 import ./holes { hole_near, position }
 import ./point { Point, distance, point }
@@ -102,6 +102,29 @@ test "a cast is turned about the middle of its relief, and isn't mirrored from i
   expect distance(middle, point(21.0, 0.0)) < 2.0
   expect hoof.count(place => place.x < 0.0) > hoof.size * 3 / 4
   expect moved.all(place => place.y.abs() <= 17.0)
+}
+
+test "a shallow cast makes a shallow print, and rides up by half its height as it's dragged" {
+  set_time_limit(2m)
+  tab = open_board()
+  store_cast(tab, disk(40), 0)
+  tab.click("Cast 1")
+  point_at(tab, 0.0, 0.0)
+  tab.pointer_down()
+  wait(400ms)
+  expect row_depths(tab)[45..=48] == [40, 40, 40, 40] and is_object_in(tab)
+  point_at(tab, 30.0, 0.0)
+  tab.pointer_up()
+  wait(1s)
+  depths = all_depths(tab)
+  for hole, depth in depths {
+    place = position(hole)
+    if place.length() <= 2.0 { expect depth == 40 }
+    if distance(place, point(place.x.clamp(0.0, 30.0), 0.0)) <= 2.0 { expect depth >= 20 }
+    expect depth <= 60
+  }
+
+  expect depths[hole_near(point(15.0, 0.0))] < 30
 }
 
 fn press_face_and_hand(tab: BrowserTab) {

@@ -21,6 +21,9 @@ pub fn Shape.reach(self, pose: Pose, sunk: Depth, sliding_from: Point? = none) -
   }
 }
 
+// How many steps it takes up at the most.
+pub fn Shape.rise(self) -> Depth { if self is :mould(mould) { mould.rise } else { travel } }
+
 // One use of an object. While it's dragged it rides up by as much as `lift` hundredths of its rise,
 // so that its wake is lower than its print. `top_speed` is in pitches a tick.
 pub data Stroke {

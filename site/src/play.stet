@@ -5,6 +5,7 @@ import ./camera { Camera }
 import ./choice { mould_of }
 import ./forces { max_tilt, pull_at }
 import ./frame { kept_in_frame, outer_corner }
+import ./hand { Shape }
 import ./point { Point, point }
 import ./routines
 import ./picture { Scene }
@@ -43,12 +44,19 @@ pub live loose_count = @toy.board.loose_count(pull_at(@toy.wanted_tilt))
 
 // An object that's pressed from behind needs no marks, since its relief shows where it is.
 fn marks() -> List<Depth>? {
-  if @toy.hand is not none {
-    return if @toy.board.pressed.side == :front { @toy.board.pressed.reach } else { none }
+  if @toy.hand is some(held) {
+    if held.stroke.side == :back { return none }
+    return marks_of(held.stroke.shape, @toy.board.pressed.reach)
   }
 
   stroke = try choice.stroke_at(try @cursor)
-  stroke.shape.reach(stroke.pose, travel)
+  marks_of(stroke.shape, stroke.shape.reach(stroke.pose, travel))
+}
+
+// A shallow cast is marked as brightly as anything else, or it couldn't be aimed.
+fn marks_of(shape: Shape, reach: [Depth]) -> List<Depth> {
+  rise = shape.rise()
+  reach.map(steps => Depth(steps * travel / rise))
 }
 
 fn new_seed() -> u32 { u32(Random.below(1_000_000)) }

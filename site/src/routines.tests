@@ -60,6 +60,18 @@ test "putting a cast back on an upright board takes under four seconds, and is e
   expect toy.is_at_rest() and toy.board.depths() == jagged(seed).depths
 }
 
+test "at 30 degrees back, each pin that has half its weight in friction is put back exactly" {
+  cast = jagged(1)
+  var toy = Toy(3)
+  toy.lean(-30)
+  play_out(edit toy, put_back(cast))
+  expect toy.tilt == -30 and toy.board.depths() != cast.depths
+  for pin in toy.board.pins {
+    expect pin.depth <= cast.depths[pin.hole]
+    if pin.friction >= 500 { expect pin.depth == cast.depths[pin.hole] }
+  }
+}
+
 type Tick = Int where 0 <= it < 200
 
 test "however the board is tilted and tapped, a pin that never comes loose is put back exactly" (

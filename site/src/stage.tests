@@ -1,5 +1,7 @@
 import test_tabs { BoundingBox, BrowserTab, TestColor, becomes_true, css, wait }
-import ./helpers { canvas, color_near, looks_raised, open_board, point_at, press_at, standing }
+import ./helpers {
+  canvas, color_near, disk, looks_raised, open_board, point_at, press_at, standing, store_cast,
+}
 
 with test_tabs
 
@@ -32,6 +34,21 @@ test "an object that's held is marked if it's in front, and not if it's behind" 
     tab.pointer_up()
     wait(400ms)
   }
+}
+
+test "a cast is marked where it's aimed, and where it's held in front, however shallow it is" {
+  set_time_limit(2m)
+  tab = open_board()
+  store_cast(tab, disk(3), 0)
+  tab.click("Cast 1")
+  point_at(tab, 20.0, 0.0)
+  wait(200ms)
+  expect looks_amber(tab, 20.0, 0.0) and not looks_amber(tab, 20.0, -8.0)
+  tab.click("In front")
+  point_at(tab, -20.0, 0.0, depth: 100)
+  tab.pointer_down()
+  wait(400ms)
+  expect looks_amber(tab, -20.0, 0.0) and not looks_amber(tab, -20.0, -8.0)
 }
 
 test "a new print isn't covered by marks when the mouse trembles" {
