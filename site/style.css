@@ -127,8 +127,11 @@ aside {
 .casts .shelf button { padding-block: 0.3rem 0.15rem; gap: 0; white-space: nowrap }
 .casts .shelf :is(canvas, .vacant) { width: 2.5rem; height: 2.5rem }
 .shelf button:disabled { opacity: 1; color: #84998c; background: #112620 }
-.shelf button[data-tip] { color: #ffbf8f; outline: 1px dashed; outline-offset: -3px }
 .shelf .vacant { border: 2px dashed #3d5a4e; border-radius: 50%; scale: 0.65 }
+
+/* A cast that the browser couldn't store. */
+.shelf button[data-tip] { color: #ffbf8f }
+.shelf button[data-tip]:not(:focus-visible) { outline: 1px dashed; outline-offset: -3px }
 
 .letters { display: flex; flex-direction: row; gap: 0.5rem }
 .letters input { flex: 1; min-width: 0 }
@@ -163,7 +166,7 @@ aside {
 .help dl > div { break-inside: avoid }
 
 /* A short window packs the drawer tighter. */
-@media (max-height: 45rem) {
+@media (max-height: 45rem) or ((max-height: 54rem) and (orientation: landscape)) {
   aside { gap: 0.55rem; padding-block: 0.7rem }
   .drawer button { gap: 0; padding-block: 0.3rem 0.15rem }
   .drawer canvas { width: 2.6rem; height: 2.6rem }

@@ -1,12 +1,12 @@
-// The shelf in several tabs, and with storage that fails.
-import test_tabs { BrowserTab, becomes_true, css, wait }
+// The shelf in several tabs, with storage that fails, and in windows of each size.
+import test_tabs { BrowserTab, becomes_true, css, open_blank_tab, wait }
 import ./board { Depth }
 import ./cast_store { key_of, text_of }
 import ./helpers {
   all_depths, cast_names, chosen, discard, disk, last_message, open_board, open_page, press_at,
-  row_depths, store_cast,
+  row_depths, standing, store_cast,
 }
-import ./shelf { Placed }
+import ./shelf { Place, Placed }
 
 with test_tabs
 
@@ -131,4 +131,49 @@ test "a damaged cast is left out, and harms no other" {
   expect cast_names(tab) == ["Cast 1", "Cast 3"]
   tab.press("c")
   expect last_message(tab) == "Cast 2 is on the shelf." and height_of(tab, "Cast 3") == 70
+}
+
+test "a full shelf fits a laptop's window without scrolling" {
+  set_time_limit(2m)
+  tab = open_page()
+  for place in 0..6 { store_cast(tab, disk(Depth(place + 1)), Place(place)) }
+  expect cast_names(tab).size == 6
+  for height in [720, 721, 800, 864, 865] {
+    tab.resize(1280, height)
+    last = tab.bounding_box(css(".cutaway"))
+    expect last.y + last.height <= F64(height) - 11.0
+    expect tab.bounding_box(css(".drawer")).y > 0.0 and not tab.overflows_horizontally(css("aside"))
+  }
+}
+
+test "a cast can be taken, put back and thrown away by touch on a phone" {
+  set_time_limit(2m)
+  tab = open_blank_tab()
+  tab.set_frame_rate(10)
+  tab.add_touch_screen()
+  tab.resize(360, 740)
+  tab.visit("/")
+  wait(1500ms)
+  count = standing(tab)
+  for target in ["Take a cast", "Cast 1", "Tap"] { tab.tap(target) }
+  wait(1s)
+  expect standing(tab) < count and not tab.overflows_horizontally(css("html"))
+  expect tab.bounding_box("Cast 1").width >= 44.0
+  for target in ["Put back", "Throw away", "Throw it away"] { tab.tap(target) }
+  wait(4s)
+  expect standing(tab) == count and cast_names(tab).is_empty()
+}
+
+test "the keyboard alone can work the shelf, and Tab passes over its empty places" {
+  set_time_limit(2m)
+  tab = open_page()
+  wait(300ms)
+  tab.press("c")
+  tab.focus("Press letters")
+  for key in ["tab", "space", "tab", "tab"] { tab.press(key) }
+  expect chosen(tab) == ["Cast 1"] and tab.is_focused("Put back")
+  for key in ["tab", "enter", "escape"] { tab.press(key) }
+  expect cast_names(tab) == ["Cast 1"] and tab.is_focused("Throw away")
+  for key in ["enter", "tab", "enter"] { tab.press(key) }
+  expect cast_names(tab).is_empty() and tab.is_focused("Take a cast")
 }

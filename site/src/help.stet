@@ -44,6 +44,11 @@ pub view Help(on.close) {
       "the rest. A right click taps it wherever you point."
     </p>
     <p>
+      "Take a cast to keep a relief on the shelf, even after a reload. Choose a cast to press it "
+      "like anything in the drawer. Put back makes the whole board match it again, and Throw away "
+      "empties its place."
+    </p>
+    <p>
       "Once you've tabbed to the board, the arrow keys aim, more finely with Shift. Space presses "
       "at the marks, and T taps there. These keys work anywhere but in the text box:"
     </p>

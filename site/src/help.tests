@@ -24,6 +24,8 @@ test "the help lists the keys, and Escape closes it" {
   tab.click("How to play")
   expect tab.has_text(role(:dialog), "Tap the board")
   expect tab.texts(css("dialog dl"))[0].contains("Roll it flat Shift R")
+  expect tab.texts(css("dialog dl"))[0].contains("Take a cast C")
+  expect tab.has_text(role(:dialog), "Put back makes the whole board match it again")
   tab.press("escape")
   expect tab.count(role(:dialog)) == 0
 }

@@ -45,11 +45,13 @@ fn Mould.height_at(self, x: F64, y: F64) -> F64 {
   mix(upper, lower, y - F64(top))
 }
 
-// The same shape in the middle of a square grid of square cells, as the drawer's things are.
+// The same shape in the middle of a square grid of square cells, as the drawer's things are. A
+// small shape gets a wide margin, since it would look coarse if it filled the grid.
 pub fn Mould.squared(self) -> Mould {
-  cells_across = 1.1 * max(F64(@width), F64(@height) / @cell_aspect)
-  Mould.cast(@span * cells_across / F64(@width), place => {
-    spot = @middle() + @to_cells(place, point(cells_across / 2.0, 0.0))
+  cells_per_pitch = F64(@width) / @span
+  span = 6.0 + max(@span, F64(@height) / @cell_aspect / cells_per_pitch)
+  Mould.cast(span, place => {
+    spot = @middle() + @to_cells(place * (span / 2.0), point(cells_per_pitch, 0.0))
     @height_at(spot.x, spot.y)
   })
 }
