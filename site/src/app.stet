@@ -3,6 +3,7 @@ import widgets/dialog
 import widgets/toasts
 import widgets/tooltips
 import ./cast_shelf { CastShelf }
+import ./cast_store
 import ./controls { FinishPicker, PressSettings, Routines }
 import ./cutaway { Cutaway }
 import ./drawer { Drawer, Letters }
@@ -19,6 +20,10 @@ import ./toy { Toy }
 // A Toy's claims can't stop a control from swapping in a new toy or ticking it, so these do.
 claim never uses Toy.new except [play.opening_toy]
 claim never uses Toy.tick except [play.opening_toy, play.keep_time]
+
+// A stored cast is removed only once the player has agreed.
+claim before cast_store.remove(_) { dialog.confirm returned true }
+claim never uses Storage.set except [cast_store.save, cast_store.remove, speaker.toggle]
 
 view Page() {
   <main

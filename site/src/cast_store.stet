@@ -22,6 +22,8 @@ pub fn key_of(cast: Cast) -> Text { prefix + digest(cast.depths.map(depth => u8(
 fn seal_of(key: Str, place: Place) -> Text { digest("{key} {place}") }
 
 pub fn text_of(placed: Placed) -> Text {
+  claim read(key_of(placed.cast), result) == placed
+
   seal = seal_of(key_of(placed.cast), placed.place)
   json.encode(Stored { place: placed.place, depths: placed.cast.depths, seal })
 }
@@ -41,5 +43,12 @@ pub fn load() -> List<Placed> {
 }
 
 // These two return false if the browser refuses.
-pub fn save(placed: Placed) -> Bool { Storage.set(area, key_of(placed.cast), text_of(placed)) }
+pub fn save(placed: Placed) -> Bool {
+  claim before Storage.set(_, key, text) {
+    key == key_of(placed.cast) and read(key, text else "") == placed
+  }
+
+  Storage.set(area, key_of(placed.cast), text_of(placed))
+}
+
 pub fn remove(cast: Cast) -> Bool { Storage.set(area, key_of(cast), none) }

@@ -75,6 +75,8 @@ pub action ask_to_throw_away() {
 
 // It goes by the cast and not its place, which another tab may have refilled meanwhile.
 fn throw_away(cast: Cast) {
+  claim before cast_store.remove(removed) { removed == cast }
+
   read_again()
   settle_places()
   @unstored.retain(placed => placed.cast != cast)

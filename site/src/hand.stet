@@ -22,7 +22,9 @@ pub fn Shape.reach(self, pose: Pose, sunk: Depth, sliding_from: Point? = none) -
 }
 
 // How many steps it takes up at the most.
-pub fn Shape.rise(self) -> Depth { if self is :mould(mould) { mould.rise } else { travel } }
+pub fn Shape.rise(self) -> Depth {
+  if self is :mould(mould) { mould.rise } else { travel }
+}
 
 // One use of an object. While it's dragged it rides up by as much as `lift` hundredths of its rise,
 // so that its wake is lower than its print. `top_speed` is in pitches a tick.
@@ -63,6 +65,10 @@ pub fn Hand.next_steps(self) -> List<Hand> {
 
   claim every step in result {
     step.phase == result[0].phase and step.sunk == result[0].sunk
+  }
+
+  claim if @stroke.shape is :plate(_) {
+    every step in result { step.sunk <= @sunk + 1 }
   }
 
   // It's the same object all the way, from the same side. Only its place and its depth change.

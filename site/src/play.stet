@@ -6,9 +6,11 @@ import ./choice { mould_of }
 import ./forces { max_tilt, pull_at }
 import ./frame { kept_in_frame, outer_corner }
 import ./hand { Shape }
+import ./holes { Hole }
 import ./point { Point, point }
 import ./routines
 import ./picture { Scene }
+import ./putting_back { is_on_course }
 import ./speaker
 import ./toy { Toy }
 
@@ -87,7 +89,12 @@ pub fn trot() {
 }
 
 pub fn put_back() {
-  claim @toy.is_only_pushed_since(old @toy)
+  claim @toy.is_only_pushed_since(old @toy) and @toy.wanted_tilt == old @toy.wanted_tilt
+  claim if choice.cast is some(cast) {
+    every hole: Hole { is_on_course(@toy, hole, cast.depths[hole]) }
+  } else {
+    identical(@toy, old @toy)
+  }
 
   @toy.perform(routines.put_back(choice.cast else return))
 }

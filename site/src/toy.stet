@@ -14,7 +14,7 @@ pub type Toy {
   pub readonly wanted_tilt: Tilt = 0,
   pub readonly taps: List<Tap> = [],
   // Strokes that are waiting for the hand to be free.
-  queue: List<Stroke> = [],
+  pub readonly queue: List<Stroke> = [],
   // How many pins moved in the last tick.
   pub readonly moved_count: Int = 0,
   // Whether the last tick left every pin where it was, and no object has been in since.
@@ -55,6 +55,14 @@ pub type Toy {
 spec fn is_only_pushed(before: Pin, after: Pin, hand: Hand?) -> Bool {
   held = hand else return after == before
   if held.stroke.side == :back { after.depth >= before.depth } else { after.depth <= before.depth }
+}
+
+// Whether a pin has come out no further than a plate that's behind it is high, as it might if its
+// neighbors dragged it. It says nothing of any other object.
+spec fn is_within_plate(before: Pin, after: Pin, hand: Hand?) -> Bool {
+  held = hand else return true
+  :plate(heights) = held.stroke.shape else return true
+  held.stroke.side == :front or after.depth <= max(before.depth, heights.value[before.hole])
 }
 
 // Whether all that has moved a pin since `before` is the object that was in its hand.
@@ -177,6 +185,13 @@ pub fn Toy.tick(edit self) {
     }
   }
 
+  // A plate goes in so slowly that no stuck pin is dragged past it.
+  claim every pin in old @board.pins {
+    if pull_at(@tilt).abs() + jolts[pin.hole] <= pin.friction {
+      is_within_plate(pin, @board.pins[pin.hole], old @working_hand())
+    }
+  }
+
   // A pin goes downhill or stays, unless an object that's downhill of it pushes it up.
   claim every pin in old @board.pins {
     depth = @board.pins[pin.hole].depth
@@ -293,6 +308,7 @@ fn Toy.move_hand(edit self) {
   claim if @hand is none { @board.pins == old @board.pins }
   claim @hand is none or @hand?.stroke.side == old @hand?.stroke.side
   claim every pin in old @board.pins { is_only_pushed(pin, @board.pins[pin.hole], old @hand) }
+  claim every pin in old @board.pins { is_within_plate(pin, @board.pins[pin.hole], old @hand) }
   claim every pin in old @board.pins {
     if passes_by(old @hand, old @board, pin.hole) { @board.pins[pin.hole] == pin }
   }
@@ -305,6 +321,10 @@ fn Toy.move_hand(edit self) {
 
     invariant @hand is none or @hand?.stroke.side == old @hand?.stroke.side
     invariant every pin in old @board.pins { is_only_pushed(pin, @board.pins[pin.hole], old @hand) }
+    invariant every pin in old @board.pins {
+      is_within_plate(pin, @board.pins[pin.hole], old @hand)
+    }
+
     invariant every pin in old @board.pins {
       if passes_by(old @hand, old @board, pin.hole) { @board.pins[pin.hole] == pin }
     }
