@@ -14,7 +14,7 @@ const plate_speed = 1
 // A mould can be held in any pose. A plate covers the board, and has a height for each hole.
 pub type Shape = mould(Frozen<Mould>) | plate(Frozen<Depths>)
 
-pub fn Shape.reach(self, pose: Pose, sunk: Depth, sliding_from: Point? = none) -> List<Depth> {
+pub fn Shape.reach(self, pose: Pose, sunk: Depth, sliding_from: Pose? = none) -> List<Depth> {
   match self {
     :mould(mould) => mould.reach(pose, sunk, sliding_from: sliding_from)
     :plate(heights) => heights.value.map(height => Depth(max(height - (travel - sunk), 0)))
@@ -39,8 +39,8 @@ pub data Stroke {
 
 pub type Phase = holding | finishing | withdrawing
 
-// While the object is sliding to its place, it takes up all the room that it passes through.
-pub data Hand { stroke: Stroke, phase: Phase, sunk: Depth = 0, sliding_from: Point? = none }
+// While the object is sliding to its pose, it takes up all the room that it passes through.
+pub data Hand { stroke: Stroke, phase: Phase, sunk: Depth = 0, sliding_from: Pose? = none }
 
 pub fn Hand.solid(self) -> Solid {
   reach = @stroke.shape.reach(@stroke.pose, @sunk, sliding_from: @sliding_from)
@@ -80,7 +80,7 @@ pub fn Hand.next_steps(self) -> List<Hand> {
   // It never jumps: each step slides on from where the object was, or else leaves it there.
   claim every i, step in result {
     before = if i == 0 { self } else { result[i - 1] }
-    identical(step.sliding_from else step.stroke.pose.place, before.stroke.pose.place)
+    identical(step.sliding_from else step.stroke.pose, before.stroke.pose)
   }
 
   claim result[result.size - 1].sliding_from is none
@@ -92,7 +92,7 @@ pub fn Hand.next_steps(self) -> List<Hand> {
   count = way.ceil().to_int_clamped(low: 0, high: 100)
   var steps = List<Hand>(), stroke = @stroke
   for step in 1..=count {
-    sliding_from = stroke.pose.place
+    sliding_from = stroke.pose
     stroke.pose.place = if step == count { to } else { from.mix(to, F64(step) / F64(count)) }
     steps.push(Hand { stroke, phase, sunk, sliding_from })
   }

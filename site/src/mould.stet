@@ -84,24 +84,28 @@ fn Mould.peak_between(self, from: Point, to: Point) -> F64 {
 fn cell_before(at: F64, count: Size) -> Int { at.floor().to_int_clamped(-2, count) }
 
 // How far the mould reaches along each hole, when `sunk` hundredths of its rise are past the stop.
-// If it's sliding to its pose, that's the furthest that it reaches on the way. The place that it's
-// leaving isn't measured again.
-pub fn Mould.reach(self, pose: Pose, sunk: Depth, sliding_from: Point? = none) -> List<Depth> {
+// If it's sliding to its pose, that's the furthest that it reaches on the way. The pose that it's
+// leaving isn't measured again. Each hole is taken to cross the mould in a straight line, so a
+// slide should turn it by only a few degrees.
+pub fn Mould.reach(self, pose: Pose, sunk: Depth, sliding_from: Pose? = none) -> List<Depth> {
   // No part goes further in than the hand has pushed it, so one that's right out touches nothing.
   claim result.size == hole_count and every reach in result { reach <= sunk }
 
-  cells_per_pitch = F64(@width) / (@span * pose.size)
-  across = turned(point(cells_per_pitch, 0.0), pose.degrees.to_radians())
-  way = @to_cells(pose.place - (sliding_from else pose.place), across)
+  from = sliding_from else pose
+  across = @across(pose)
+  shift = @to_cells(pose.place - from.place, @across(from))
+  twist = @across(from) - across
   middle = @middle()
   held_back = (travel - sunk) * @rise / travel
 
   // Most holes are too far from the middle to be met at all.
-  furthest = middle + point(1.0, 1.0) + way.abs()
+  edge = middle + point(1.0, 1.0)
   var reaches = List.filled(hole_count, Depth(0))
   for hole in 0..hole_count {
-    offset = @to_cells(position(hole) - pose.place, across)
-    if offset.x.abs() > furthest.x or offset.y.abs() > furthest.y { continue }
+    arm = position(hole) - pose.place
+    offset = @to_cells(arm, across)
+    way = shift + @to_cells(arm, twist)
+    if offset.x.abs() > edge.x + way.x.abs() or offset.y.abs() > edge.y + way.y.abs() { continue }
     spot = middle + offset
     height = if sliding_from is none {
       @height_at(spot.x, spot.y)
@@ -115,7 +119,11 @@ pub fn Mould.reach(self, pose: Pose, sunk: Depth, sliding_from: Point? = none) -
   reaches
 }
 
-// `across` points along the mould's rows, and its length is the number of cells in a pitch.
+// It points along the mould's rows, and its length is the number of cells in a pitch.
+fn Mould.across(self, pose: Pose) -> Point {
+  turned(point(F64(@width) / (@span * pose.size), 0.0), pose.degrees.to_radians())
+}
+
 fn Mould.to_cells(self, way: Point, across: Point) -> Point {
   point(across.dot(way), across.cross(way) * @cell_aspect)
 }

@@ -84,7 +84,7 @@ test "a slide reaches as far as the mould would if it stopped all along the way,
   })
 
   at_start = mould.reach(Pose { ..end, place: start }, travel)
-  for hole, reach in mould.reach(end, travel, sliding_from: start) {
+  for hole, reach in mould.reach(end, travel, sliding_from: Pose { ..end, place: start }) {
     if position(hole).length() > 4.0 {
       expect reach == 0
       continue
@@ -93,5 +93,35 @@ test "a slide reaches as far as the mould would if it stopped all along the way,
     furthest = stops.map(stop => stop[hole]).max() else panic("there are stops")
     expect stops[0][hole] <= reach <= furthest + 3
     expect twists.any(twist => F64(furthest - max(at_start[hole], reach)) <= 1.0 + 25.0 * twist)
+  }
+}
+
+type Twist = Int where -3 <= it <= 3
+type Growth = Int where -5 <= it <= 5
+
+// The ridge is a tenth of a pitch thick, and its ends move by up to three pitches.
+test "a slide that turns and sizes a thin ridge meets the pins that stops on the way would" (
+  degrees: Degrees,
+  twist: Twist,
+  growth: Growth,
+  across: Tenths,
+) {
+  heights = List.filled_by(600 * 201, i => if i < 600 { 1.0 } else { 0.0 })
+  ridge = Mould { width: 600, height: 201, heights, span: 60.0 }
+  poses = List.filled_by(201, i => {
+    part = F64(i) / 200.0
+    Pose {
+      place: point(F64(across) / 10.0 * part, 0.0),
+      size: 1.0 + F64(growth) / 100.0 * part,
+      degrees: F64(degrees) + F64(twist) * part,
+    }
+  })
+
+  stops = poses.map(pose => ridge.reach(pose, travel))
+  for hole, reach in ridge.reach(poses[200], travel, sliding_from: poses[0]) {
+    furthest = stops.map(stop => stop[hole]).max() else panic("there are stops")
+
+    // The straight line is at most a fifth of a cell from the true curve.
+    expect furthest - 20 <= max(reach, stops[0][hole]) <= furthest + 20
   }
 }
