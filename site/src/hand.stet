@@ -1,5 +1,5 @@
 // The hand that holds an object against the board. It pushes the object in, drags it after its aim,
-// and once it has been let go, finishes the print before it draws the object out.
+// sizes and turns it, and once it has been let go, finishes the print before it draws it out.
 import ./board { Depth, Depths, Side, Solid, travel }
 import ./mould { Mould, Pose }
 import ./point { Point, distance }
@@ -10,6 +10,13 @@ const withdraw_speed = 34
 
 // A plate is eased in. Pins that are pushed one step at a time rub too lightly to drag any other.
 const plate_speed = 1
+
+// An object is sized and turned in this many ticks, however far it has to go.
+pub const adjusting_ticks = 10
+
+// The most that an object turns, or grows or shrinks, at a step.
+const step_degrees = 3
+const step_size = 0.05
 
 // A mould can be held in any pose. A plate covers the board, and has a height for each hole.
 pub type Shape = mould(Frozen<Mould>) | plate(Frozen<Depths>)
@@ -39,8 +46,21 @@ pub data Stroke {
 
 pub type Phase = holding | finishing | withdrawing
 
+// The size and turn that an object is on its way to. `degrees_left` is clockwise, and may be more
+// than a circle, so it also says which way round to go.
+pub data Adjustment { size: F64, degrees: F64, degrees_left: Int, ticks_left: Int }
+  where 1 <= ticks_left <= adjusting_ticks
+
 // While the object is sliding to its pose, it takes up all the room that it passes through.
-pub data Hand { stroke: Stroke, phase: Phase, sunk: Depth = 0, sliding_from: Pose? = none }
+pub data Hand {
+  stroke: Stroke,
+  phase: Phase,
+  sunk: Depth = 0,
+  sliding_from: Pose? = none,
+  adjustment: Adjustment? = none,
+}
+
+pub fn Hand.degrees_left(self) -> Int { @adjustment?.degrees_left else 0 }
 
 pub fn Hand.solid(self) -> Solid {
   reach = @stroke.shape.reach(@stroke.pose, @sunk, sliding_from: @sliding_from)
@@ -71,10 +91,16 @@ pub fn Hand.next_steps(self) -> List<Hand> {
     every step in result { step.sunk <= @sunk + 1 }
   }
 
-  // It's the same object all the way, from the same side. Only its place and its depth change.
+  // It's the same object all the way, from the same side. Only its pose and its depth change.
   claim every step in result {
-    pose = Pose { ..@stroke.pose, place: step.stroke.pose.place }
-    identical(step.stroke, Stroke { ..@stroke, pose })
+    identical(step.stroke, Stroke { ..@stroke, pose: step.stroke.pose })
+  }
+
+  // It keeps its size and turn, unless it has been asked for others.
+  claim if @adjustment is none {
+    every step in result {
+      identical(step.stroke.pose, Pose { ..@stroke.pose, place: step.stroke.pose.place })
+    }
   }
 
   // It never jumps: each step slides on from where the object was, or else leaves it there.
@@ -85,20 +111,52 @@ pub fn Hand.next_steps(self) -> List<Hand> {
 
   claim result[result.size - 1].sliding_from is none
 
-  from = @stroke.pose.place
-  to = @next_place()
-  way = distance(from, to)
+  from = @stroke.pose
+  (to, adjustment) = @next_pose()
+  way = distance(from.place, to.place)
+  turn = @degrees_left() - (adjustment?.degrees_left else 0)
   (phase, sunk) = @next_push(way)
-  count = way.ceil().to_int_clamped(low: 0, high: 100)
+  var count = way.ceil().to_int_clamped(low: 0, high: 100)
+  if @adjustment is not none {
+    count = max(count, adjusting_steps(to.size - from.size, turn))
+  }
+
   var steps = List<Hand>(), stroke = @stroke
   for step in 1..=count {
     sliding_from = stroke.pose
-    stroke.pose.place = if step == count { to } else { from.mix(to, F64(step) / F64(count)) }
-    steps.push(Hand { stroke, phase, sunk, sliding_from })
+    part = F64(step) / F64(count)
+    stroke.pose.place = from.place.mix(to.place, part)
+    if @adjustment is not none {
+      stroke.pose.size = from.size + (to.size - from.size) * part
+      stroke.pose.degrees = from.degrees + F64(turn) * part
+    }
+
+    if step == count { stroke.pose = to }
+    steps.push(Hand { stroke, phase, sunk, sliding_from, adjustment: @adjustment })
   }
 
-  steps.push(Hand { stroke, phase, sunk })
+  steps.push(Hand { stroke, phase, sunk, adjustment })
   steps
+}
+
+fn adjusting_steps(growth: F64, turn: Int) -> Int {
+  sizing_steps = (growth.abs() / step_size).ceil().to_int_clamped(low: 1, high: 100)
+  max(sizing_steps, turn.abs().ceil_div(step_degrees))
+}
+
+// The pose after the next tick, and what's then left to adjust. Each tick takes an even share.
+fn Hand.next_pose(self) -> (Pose, Adjustment?) {
+  pose = Pose { ..@stroke.pose, place: @next_place() }
+  wanted = @adjustment else return (pose, none)
+  ticks_left = wanted.ticks_left - 1
+  if ticks_left == 0 {
+    return (Pose { ..pose, size: wanted.size, degrees: wanted.degrees }, none)
+  }
+
+  degrees_left = wanted.degrees_left * ticks_left / wanted.ticks_left
+  size = pose.size + (wanted.size - pose.size) / F64(wanted.ticks_left)
+  degrees = wanted.degrees - F64(degrees_left)
+  (Pose { ..pose, size, degrees }, Adjustment { ..wanted, degrees_left, ticks_left })
 }
 
 // The hand goes half of the way to its aim, which smooths a pointer that moves in jerks.
@@ -109,7 +167,7 @@ fn Hand.next_place(self) -> Point {
 }
 
 fn Hand.next_push(self, speed: F64) -> (Phase, Depth) {
-  is_printed = @phase == :finishing and speed == 0.0 and @sunk == travel
+  is_printed = @phase == :finishing and speed == 0.0 and @adjustment is none and @sunk == travel
   if is_printed or @phase == :withdrawing { return (:withdrawing, max(@sunk - withdraw_speed, 0)) }
   wanted = travel - (speed * 160.0).to_int_clamped(0, @stroke.lift)
   most = if @stroke.shape is :plate(_) { plate_speed } else { push_speed }

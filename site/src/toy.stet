@@ -1,7 +1,7 @@
 // The board on its stand, and all that's being done to it. Time passes in ticks, 60 to a second.
 import ./board { Board, Jolt, Pin, Side, is_free, is_inside, is_released }
 import ./forces { Tap, Tilt, pull_at }
-import ./hand { Hand, Stroke }
+import ./hand { Adjustment, Hand, Stroke, adjusting_ticks }
 import ./holes { Hole, hole_count }
 import ./point { Point }
 
@@ -110,6 +110,16 @@ pub fn Toy.drag(edit self, aim: Point) {
 
   if @hand is some(held) and held.phase == :holding {
     @move_to(Hand { ..held, stroke: Stroke { ..held.stroke, aim } })
+  }
+}
+
+// Has the object that's being held come to this size and turn. `way` is how far clockwise that turn
+// is from the one that was last asked for.
+pub fn Toy.adjust(edit self, size: F64, degrees: F64, way: Int) {
+  if @hand is some(held) and held.phase == :holding {
+    degrees_left = held.degrees_left() + way
+    adjustment = Adjustment { size, degrees, degrees_left, ticks_left: adjusting_ticks }
+    @move_to(Hand { ..held, adjustment })
   }
 }
 

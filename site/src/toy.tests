@@ -136,7 +136,17 @@ test "tilting and tapping together clear the whole board" {
 
 type Offset = Int where -55 <= it <= 55
 type Ticks = Int where 0 <= it <= 12
-type Move = grab(Side, Offset) | drag(Offset) | let_go | lean(Tilt) | tap(Offset) | wait(Ticks)
+type Percent = Int where 50 <= it <= 200
+
+type Move =
+  | grab(Side, Offset)
+  | drag(Offset)
+  | resize(Percent)
+  | let_go
+  | lean(Tilt)
+  | tap(Offset)
+  | wait(Ticks)
+
 type Moves = List<Move> where it.size <= 10
 
 test "a toy that says it's at rest stays as it is" (moves: Moves) {
@@ -145,6 +155,7 @@ test "a toy that says it's at rest stays as it is" (moves: Moves) {
     match move {
       :grab(side, x) => toy.grab(puck(point(F64(x), 0.0), side: side))
       :drag(x) => toy.drag(point(F64(x), 3.0))
+      :resize(percent) => toy.adjust(F64(percent) / 100.0, 0.0, 0)
       :let_go => toy.let_go()
       :lean(tilt) => toy.lean(tilt)
       :tap(x) => toy.tap(point(F64(x), 0.0), 1)
@@ -221,4 +232,80 @@ test "a hairline pushes every pin that it crosses, however thin, fast or turned,
 
     if distance_from_way(position(pin.hole), from, to) > 16.6 { expect pushed == 0 }
   }
+}
+
+// A line that's one cell thick, and runs from 5 to 30 pitches right of where it's held.
+fn spoke(fineness: CellsPerPitch, side: Side) -> Stroke {
+  heights = List.filled_by(60 * fineness, i => if i >= 35 * fineness { 1.0 } else { 0.0 })
+  mould = Frozen.of(Mould { width: heights.size, height: 1, heights, span: 60.0 })
+  Stroke { shape: :mould(mould), side, pose: Pose {}, aim: point(0.0, 0.0), lift: 50 }
+}
+
+type Way = Int where -400 <= it <= 400
+
+test "a hairline that's turned pushes every pin that it sweeps, and none the other way round" (
+  way: Way,
+  fineness: CellsPerPitch,
+  side: Side,
+  ticks: Ticks,
+) {
+  var toy = if side == :back { Toy(7) } else { full_board() }
+  toy.grab(spoke(fineness, side))
+  run(edit toy, 10)
+  toy.adjust(1.0, F64((way + 180).floor_mod(360) - 180), way)
+  run(edit toy, ticks)
+  toy.perform([])
+  for pin in toy.board.pins {
+    pushed = if side == :back { pin.depth } else { travel - pin.depth }
+    place = position(pin.hole)
+
+    // How far round the pin is from where the line began, in the direction of the turn.
+    angle = place.y.atan2(place.x).to_degrees() * if way < 0 { -1.0 } else { 1.0 }
+    round = if angle < 0.0 { angle + 360.0 } else { angle }
+    if 5.6 < place.length() < 29.4 and round < F64(way.abs()) { expect pushed == travel }
+    if place.length() > 31.6 or place.length() < 3.4 { expect pushed == 0 }
+    if place.length() > 12.0 and F64(way.abs()) + 10.0 < round < 350.0 { expect pushed == 0 }
+  }
+}
+
+test "a hairline that's sized pushes every pin that it sweeps" (fineness: CellsPerPitch) {
+  // It lies across, 15 pitches above where it's held.
+  heights = List.filled_by(4 * (30 * fineness + 1), i => if i < 4 { 1.0 } else { 0.0 })
+  cell_aspect = F64(fineness) * 5.0
+  mould = Mould { width: 4, height: 30 * fineness + 1, heights, span: 20.0, cell_aspect }
+  var toy = Toy(7)
+  toy.grab(Stroke { ..puck(point(0.0, 0.0)), shape: :mould(Frozen.of(mould)) })
+  run(edit toy, 10)
+  toy.adjust(2.0, 0.0, 0)
+  toy.perform([])
+  for pin in toy.board.pins {
+    place = position(pin.hole)
+    if place.x.abs() < 7.0 and -30.0 < place.y < -15.0 { expect pin.depth == travel }
+    if place.y > -13.0 { expect pin.depth == 0 }
+  }
+}
+
+test "the last print is of the size and turn last asked for, however soon it's let go" (
+  changes: [(Percent, Degrees, Ticks); 3],
+  to: Offset,
+) {
+  var toy = Toy(7), pose = Pose { place: point(F64(to), 0.0) }, turn = 0
+  toy.grab(spoke(1, :back))
+  toy.drag(pose.place)
+  for (percent, degrees, ticks) in changes {
+    run(edit toy, ticks)
+    pose = Pose { ..pose, size: F64(percent) / 100.0, degrees: F64(degrees) }
+    toy.adjust(pose.size, pose.degrees, degrees - turn)
+    turn = degrees
+  }
+
+  toy.let_go()
+  toy.adjust(0.3, F64(turn + 45), 45)
+  var last_print = toy.board.pressed
+  while toy.hand?.phase == :finishing {
+    last_print = toy.board.pressed
+    toy.tick()
+  }
+
+  expect last_print.reach == spoke(1, :back).shape.reach(pose, travel)
 }
