@@ -4,6 +4,7 @@ import widgets/toasts
 import widgets/tooltips
 import ./cast_shelf { CastShelf }
 import ./cast_store
+import ./choice
 import ./controls { FinishPicker, PressSettings, Routines }
 import ./cutaway { Cutaway }
 import ./drawer { Drawer, Letters }
@@ -20,6 +21,10 @@ import ./toy { Toy }
 // A Toy's claims can't stop a control from swapping in a new toy or ticking it, so these do.
 claim never uses Toy.new except [play.opening_toy]
 claim never uses Toy.tick except [play.opening_toy, play.keep_time]
+
+// No control changes Size or Turn without telling the object that's being held.
+claim never uses choice.resize except [play.resize]
+claim never uses choice.turn_to except [play.turn_to]
 
 // A stored cast is removed only once the player has agreed.
 claim before cast_store.remove(_) { dialog.confirm returned true }

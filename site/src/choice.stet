@@ -49,6 +49,10 @@ pub fn turn_to(degrees: Int) {
   @turn = if -180 <= degrees <= 180 { degrees } else { (degrees + 180).floor_mod(360) - 180 }
 }
 
+pub fn pose_at(place: Point) -> Pose {
+  Pose { place, size: F64(@size) / 100.0, degrees: F64(@turn) }
+}
+
 // A press of what's chosen at this place. It's none if that's the letters, and there aren't any.
 pub fn stroke_at(place: Point) -> Stroke? {
   (mould, lift) = match @item {
@@ -57,6 +61,5 @@ pub fn stroke_at(place: Point) -> Stroke? {
     :cast(_) => (try @cast_mould, Depth(50))
   }
 
-  pose = Pose { place, size: F64(@size) / 100.0, degrees: F64(@turn) }
-  Stroke { shape: :mould(mould), side: @side, pose, aim: place, lift }
+  Stroke { shape: :mould(mould), side: @side, pose: pose_at(place), aim: place, lift }
 }

@@ -23,7 +23,7 @@ pub view PressSettings() {
       max={choice.largest}
       step="10"
       value={choice.size}
-      on.input={choice.resize(value)}
+      on.input={play.resize(value)}
     />
     <output for="size">"{choice.size}%"</output>
     <label for="turn">"Turn"</label>
@@ -34,7 +34,7 @@ pub view PressSettings() {
       max="180"
       step="15"
       value={choice.turn}
-      on.input={choice.turn_to(value)}
+      on.input={play.turn_to(value)}
     />
     <output for="turn">"{choice.turn}°"</output>
   </div>

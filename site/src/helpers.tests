@@ -74,6 +74,14 @@ pub fn all_depths(tab: BrowserTab, tilt: Tilt = 0) -> List<Int> {
 
 pub fn is_object_in(tab: BrowserTab) -> Bool { tab.attribute(css(".object"), "d") != "" }
 
+// The columns, counted from 0, in which the cutaway shows the object.
+pub fn object_columns(tab: BrowserTab) -> List<Int> {
+  path = tab.attribute(css(".object"), "d") else panic("the cutaway has a path for the object")
+  path.split('M').list()[1..].map(part => {
+    (part.cut(' ').0.to_int() else panic("it isn't a number")) / 10
+  })
+}
+
 // The average color of a patch about a pin wide, where a pin at this place and depth is drawn.
 pub fn color_near(tab: BrowserTab, x: F64, y: F64, depth: Depth, tilt: Tilt = 0) -> TestColor {
   pixel = pixel_of(tab, point(x, y), depth: depth, tilt: tilt)

@@ -48,10 +48,10 @@ pub fn on_page(event: KeyEvent) {
     :swap_side => if not event.repeat {
       choice.press_from(if choice.side == :back { :front } else { :back })
     }
-    :shrink => choice.resize(choice.size - 10)
-    :grow => choice.resize(choice.size + 10)
-    :turn_left => choice.turn_to(choice.turn - 15)
-    :turn_right => choice.turn_to(choice.turn + 15)
+    :shrink => play.resize(choice.size - 10)
+    :grow => play.resize(choice.size + 10)
+    :turn_left => play.turn_to(choice.turn - 15)
+    :turn_right => play.turn_to(choice.turn + 15)
   }
 }
 

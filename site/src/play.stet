@@ -135,6 +135,26 @@ pub fn drag(by: Holder, way: Point) {
   @toy.drag(@kept_place)
 }
 
+pub fn resize(percent: Int) {
+  before = choice.size
+  choice.resize(percent)
+
+  // A key that repeats at the limit mustn't keep putting off the end of the change.
+  if choice.size != before { adjust_held(0) }
+}
+
+// The object turns by the whole difference, even where the figure that's shown comes round.
+pub fn turn_to(degrees: Int) {
+  way = degrees - choice.turn
+  choice.turn_to(degrees)
+  adjust_held(way)
+}
+
+fn adjust_held(way: Int) {
+  pose = choice.pose_at(@kept_place)
+  @toy.adjust(pose.size, pose.degrees, way)
+}
+
 pub fn let_go(by: Holder) {
   claim @toy.board.pins == old @toy.board.pins
 

@@ -2,7 +2,7 @@ import test_tabs { BrowserTab, css, wait }
 import ./camera { Camera }
 import ./frame
 import ./helpers {
-  canvas, is_object_in, open_board, pixel_of, point_at, press_at, row_depths, standing,
+  canvas, is_object_in, object_columns, open_board, pixel_of, point_at, press_at, row_depths, standing,
 }
 import ./keys
 import ./point { point, turned }
@@ -200,7 +200,14 @@ test "a held object only moves as far as its pointer does, whichever keys are pr
     tab.point_at(css(canvas), pixel.x + 1.0, pixel.y)
     tab.point_at(css(canvas), pixel.x, pixel.y)
     wait(200ms)
-    expect held_place(tab) == start
+
+    // These two change its outline about the same pin, and the keys after them change it back.
+    if command.id is :shrink | :turn_left {
+      columns = object_columns(tab)
+      expect held_place(tab).0 == start.0 and columns.sum() == 20 * columns.size
+    } else {
+      expect held_place(tab) == start
+    }
   }
 }
 

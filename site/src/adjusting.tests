@@ -1,0 +1,204 @@
+// Sizing and turning an object while it's held.
+import test_tabs { BrowserTab, css, wait }
+import ./helpers {
+  all_depths, canvas, is_object_in, object_columns, open_board, point_at, press_at, roll,
+  row_depths,
+}
+import ./holes { columns, hole_near, position }
+import ./point { distance, point }
+
+with test_tabs
+
+type Grip = mouse | space
+
+fn hold_at_middle(tab: BrowserTab, grip: Grip = :mouse) {
+  if grip == :mouse {
+    point_at(tab, 0.0, 0.0)
+    tab.pointer_down()
+  } else {
+    tab.focus(css(canvas))
+    tab.key_down("space")
+  }
+
+  wait(300ms)
+}
+
+fn release(tab: BrowserTab, grip: Grip = :mouse) {
+  if grip == :mouse { tab.pointer_up() } else { tab.key_up("space") }
+  wait(800ms)
+}
+
+fn press_times(tab: BrowserTab, key: Str, times: Int) {
+  for _ in 0..times { tab.press(key) }
+}
+
+// The depths of the pins that are from `near` to `far` pitches from a place in the middle row.
+fn ring(depths: [Int], x: F64, near: F64, far: F64 = 200.0) -> List<Int> {
+  holes = List.filled_by(depths.size, hole => hole)
+  holes
+    .filter(hole => near <= distance(position(hole), point(x, 0.0)) <= far)
+    .map(hole => depths[hole])
+}
+
+fn depth_near(depths: [Int], x: F64, y: F64) -> Int { depths[hole_near(point(x, y))] }
+
+// Whether the board has a fingertip's print at 200% in the middle, and nothing else.
+fn is_swollen_fingertip(depths: [Int]) -> Bool {
+  ring(depths, 0.0, 0.0, far: 4.5).all(depth => depth > 50)
+    and ring(depths, 0.0, 7.0).all(depth => depth == 0)
+}
+
+// The cutaway stays on a held object's row, so a cast records the other rows while it's held.
+fn depths_of_cast(tab: BrowserTab, name: Str) -> List<Int> {
+  tab.click(name)
+  tab.click("Put back")
+  wait(4s)
+  tab.click("Behind")
+  all_depths(tab)
+}
+
+test "a held fingertip swells, whether the mouse or Space holds it" {
+  set_time_limit(4m)
+  grip = each(Grip.mouse, Grip.space)
+  tab = open_board()
+  tab.click("Fingertip")
+  hold_at_middle(tab, grip: grip)
+  tab.press("c")
+
+  // It's 5.4 pitches across at 100%.
+  expect object_columns(tab).size == 5
+  press_times(tab, "d", 10)
+  wait(100ms)
+  expect object_columns(tab).size > 5
+  wait(900ms)
+  expect object_columns(tab).size == 11
+  tab.press("c")
+  release(tab, grip: grip)
+  expect ring(depths_of_cast(tab, "Cast 1"), 0.0, 4.0).all(depth => depth == 0)
+  expect is_swollen_fingertip(depths_of_cast(tab, "Cast 2"))
+}
+
+test "a held fingertip that's shrunk leaves its wide print, and draws a thin line" {
+  set_time_limit(2m)
+  tab = open_board()
+  tab.click("Fingertip")
+  tab.type("Size", "200")
+  point_at(tab, -20.0, 0.0)
+  tab.pointer_down()
+  wait(300ms)
+  press_times(tab, "a", 15)
+  wait(1s)
+  expect row_depths(tab)[23..=31].all(depth => depth > 50)
+  point_at(tab, 20.0, 0.0)
+  release(tab)
+  depths = all_depths(tab)
+  expect ring(depths, -20.0, 0.0, far: 4.5).all(depth => depth > 50)
+  expect depth_near(depths, 20.0, 0.0) > 50
+  for hole, depth in depths {
+    if position(hole).x > 0.0 and position(hole).y.abs() > 3.0 { expect depth == 0 }
+  }
+}
+
+test "a held rolling pin turns to lie along the middle row, and sweeps two quarters" {
+  set_time_limit(2m)
+  tab = open_board()
+  tab.click("Rolling pin")
+  hold_at_middle(tab)
+  expect object_columns(tab).size < 12
+  press_times(tab, "e", 6)
+  wait(1s)
+  expect tab.has_text(css("figcaption"), "Row 38 of") and object_columns(tab).size > 54
+  for column, depth in row_depths(tab) {
+    if position(37 * columns + column).x.abs() <= 16.0 { expect depth == 100 }
+  }
+
+  release(tab)
+  depths = all_depths(tab)
+  expect ring(depths, 0.0, 31.0).all(depth => depth == 0)
+  expect depth_near(depths, 11.0, -11.0) == 100 and depth_near(depths, 11.0, 11.0) == 0
+}
+
+test "a fingertip that's let go at once still carves at the size that was shown" {
+  set_time_limit(2m)
+  tab = open_board()
+  roll(tab, "Roll all out")
+  tab.click("In front")
+  tab.click("Fingertip")
+  point_at(tab, 0.0, 0.0, depth: 100)
+  tab.pointer_down()
+  press_times(tab, "d", 10)
+  release(tab)
+  tab.click("Behind")
+  expect is_swollen_fingertip(all_depths(tab).map(depth => 100 - depth))
+}
+
+test "a change after letting go is for the next press" {
+  set_time_limit(2m)
+  tab = open_board()
+  tab.click("Fingertip")
+  point_at(tab, 0.0, 0.0)
+  tab.pointer_down()
+  tab.pointer_up()
+  press_times(tab, "d", 10)
+  wait(100ms)
+  expect is_object_in(tab)
+  wait(700ms)
+  first = all_depths(tab)
+  expect depth_near(first, 0.0, 0.0) == 100 and ring(first, 0.0, 4.0).all(depth => depth == 0)
+  press_at(tab, 30.0, 0.0)
+  expect ring(all_depths(tab), 30.0, 0.0, far: 4.5).all(depth => depth > 50)
+}
+
+test "a held cast turns about its middle" {
+  set_time_limit(2m)
+  tab = open_board()
+  tab.click("Fingertip")
+  for y in [-20.0, 20.0] { press_at(tab, 0.0, y) }
+  tab.press("c")
+  roll(tab, "Roll flat")
+  tab.click("Cast 1")
+  hold_at_middle(tab)
+  press_times(tab, "q", 6)
+  release(tab)
+  depths = all_depths(tab)
+  expect depth_near(depths, -20.0, 0.0) > 50 and depth_near(depths, 20.0, 0.0) > 50
+  expect ring(depths, 0.0, 27.0).all(depth => depth == 0)
+  expect depth_near(depths, -14.0, -14.0) > 50 and depth_near(depths, 14.0, -14.0) == 0
+}
+
+test "E turns it clockwise and Q the other way, also where Turn comes round" {
+  set_time_limit(2m)
+  (start, key, end, right) = each(("180", "e", "-90", 1.0), ("-180", "q", "90", -1.0))
+  tab = open_board()
+  tab.click("Rolling pin")
+  tab.type("Turn", start)
+  hold_at_middle(tab)
+  press_times(tab, key, 6)
+  release(tab)
+  depths = all_depths(tab)
+  expect tab.value("Turn") == end and depth_near(depths, 11.0 * right, -11.0) == 100
+  expect depth_near(depths, -11.0 * right, -11.0) == 0
+}
+
+test "a roll and Put back go on as they began" {
+  set_time_limit(2m)
+  tab = open_board()
+  press_at(tab, 0.0, 0.0)
+  hoof = all_depths(tab)
+  tab.press("c")
+  tab.click("Roll all out")
+  wait(200ms)
+  for key in ["a", "e"] { press_times(tab, key, 3) }
+  wait(1s)
+  expect all_depths(tab) == List.filled(7200, 100)
+  tab.click("Cast 1")
+  tab.click("Put back")
+  for key in ["d", "q"] {
+    wait(1200ms)
+    expect is_object_in(tab)
+    press_times(tab, key, 5)
+  }
+
+  wait(2s)
+  expect all_depths(tab) == hoof
+}
