@@ -1,8 +1,8 @@
 // Sizing and turning an object while it's held.
 import test_tabs { BrowserTab, css, wait }
 import ./helpers {
-  all_depths, canvas, is_object_in, object_columns, open_board, point_at, press_at, roll,
-  row_depths,
+  all_depths, canvas, chosen, is_object_in, object_columns, open_board, pixel_of, point_at,
+  press_at, roll, row_depths,
 }
 import ./holes { columns, hole_near, position }
 import ./point { distance, point }
@@ -201,4 +201,68 @@ test "a roll and Put back go on as they began" {
 
   wait(2s)
   expect all_depths(tab) == hoof
+}
+
+// `part` is how far across the target the finger goes down.
+fn second_finger_down(tab: BrowserTab, target: Str, part: F64 = 0.5) {
+  box = tab.bounding_box(target)
+  tab.finger_down(target, box.width * part, box.height / 2.0, finger: 2)
+}
+
+fn slide_second_finger(tab: BrowserTab, slider: Str, from: F64, to: F64) {
+  box = tab.bounding_box(slider)
+  second_finger_down(tab, slider, part: from)
+  for part in [(from + to) / 2.0, to] {
+    tab.finger_move(slider, box.width * part, box.height / 2.0, finger: 2)
+  }
+
+  tab.finger_up(finger: 2)
+}
+
+fn touch_middle(tab: BrowserTab) {
+  middle = pixel_of(tab, point(0.0, 0.0))
+  tab.finger_down(css(canvas), middle.x, middle.y)
+  wait(300ms)
+}
+
+test "a second finger sizes the held object, but its choice of another waits for the next press" {
+  set_time_limit(2m)
+  tab = open_board()
+  tab.click("Fingertip")
+  touch_middle(tab)
+  tab.press("f")
+  second_finger_down(tab, "Face")
+  tab.finger_up(finger: 2)
+  expect chosen(tab) == ["Face"]
+  slide_second_finger(tab, "Size", 0.33, 1.0)
+  wait(1s)
+  expect tab.value("Size") == "200" and object_columns(tab).size == 11
+  tab.press("c")
+  tab.finger_up()
+  wait(300ms)
+
+  // The Face is 84 pitches wide at 200%, and carves the fingertip's print down.
+  touch_middle(tab)
+  expect object_columns(tab).size > 75 and row_depths(tab).all(depth => depth < 50)
+  tab.finger_up()
+  expect is_swollen_fingertip(depths_of_cast(tab, "Cast 1"))
+}
+
+test "a second finger that slides off a compartment doesn't choose it" {
+  set_time_limit(2m)
+  tab = open_board()
+  touch_middle(tab)
+  slide_second_finger(tab, "Face", 0.5, 1.6)
+  expect chosen(tab) == ["Hoof"] and is_object_in(tab)
+}
+
+test "a finger on Turn turns the object that a finger or Space is holding" {
+  set_time_limit(2m)
+  is_touched = each(true, false)
+  tab = open_board()
+  tab.click("Rolling pin")
+  if is_touched { touch_middle(tab) } else { hold_at_middle(tab, grip: :space) }
+  slide_second_finger(tab, "Turn", 0.5, 0.27)
+  wait(1s)
+  expect tab.value("Turn") == "-90" and object_columns(tab).size > 54
 }

@@ -16,13 +16,25 @@ pub view Drawer() {
 }
 
 pub view Compartment(item: Item, label: Str, mould: Frozen<Mould>?, ...button) {
-  <button class="plain" aria-pressed={item == choice.item} on.click={choice.choose(item)} ...>
+  <button
+    class="plain"
+    aria-pressed={item == choice.item}
+    on.click={choice.choose(item)}
+    on.pointerup={if is_second_finger_tap(event) { choice.choose(item) }}
+    ...
+  >
     <canvas
       aria-hidden="true"
       on.mount={if mould is some(shape) { paint(element, shape.value) }}
     ></canvas>
     {label}
   </button>
+}
+
+// A browser makes no click of a finger's tap while another finger is holding the object in.
+fn is_second_finger_tap(event: PointerEvent) -> Bool {
+  is_inside = 0.0 <= event.x <= event.width and 0.0 <= event.y <= event.height
+  event.touch and is_inside and play.holder is some(:pointer(_))
 }
 
 fn paint(canvas: HTMLCanvasElement, mould: Mould) {
