@@ -1,8 +1,8 @@
 // Sizing and turning an object while it's held.
 import test_tabs { BrowserTab, css, wait }
 import ./helpers {
-  all_depths, canvas, chosen, is_object_in, object_columns, open_board, pixel_of, point_at,
-  press_at, roll, row_depths,
+  all_depths, canvas, chosen, color_near, is_object_in, object_columns, open_board, pixel_of,
+  point_at, press_at, roll, row_depths, standing,
 }
 import ./holes { columns, hole_near, position }
 import ./point { distance, point }
@@ -265,4 +265,75 @@ test "a finger on Turn turns the object that a finger or Space is holding" {
   slide_second_finger(tab, "Turn", 0.5, 0.27)
   wait(1s)
   expect tab.value("Turn") == "-90" and object_columns(tab).size > 54
+}
+
+test "letters that are sized and turned as they're dragged end as a new press of them would be" {
+  set_time_limit(2m)
+  tab = open_board()
+  tab.click("Letters")
+  point_at(tab, -20.0, 0.0)
+  tab.pointer_down()
+  for x in [-15.0, -10.0, -5.0, 0.0] {
+    point_at(tab, x, 0.0)
+    for key in ["a", "q"] { tab.press(key) }
+    wait(100ms)
+  }
+
+  wait(900ms)
+  outline = tab.attribute(css(".object"), "d")
+  release(tab)
+  hold_at_middle(tab)
+  expect [tab.value("Size"), tab.value("Turn")] == ["60", "-60"]
+  expect is_object_in(tab) and tab.attribute(css(".object"), "d") == outline
+}
+
+fn is_marked(tab: BrowserTab, x: F64, y: F64) -> Bool {
+  color = color_near(tab, x, y, 0)
+  color.r > color.b + 30
+}
+
+test "the marks of an object that's held in front turn with it" {
+  set_time_limit(2m)
+  tab = open_board()
+  tab.click("Rolling pin")
+  tab.click("In front")
+  hold_at_middle(tab, grip: :space)
+  expect is_marked(tab, 0.0, -14.0) and not is_marked(tab, 14.0, 0.0)
+  press_times(tab, "e", 6)
+  wait(1s)
+  expect is_marked(tab, 14.0, 0.0) and not is_marked(tab, 0.0, -14.0)
+}
+
+test "a key that goes on repeating at the limit doesn't hold the object back" {
+  set_time_limit(2m)
+  tab = open_board()
+  tab.click("Fingertip")
+  hold_at_middle(tab)
+  press_times(tab, "d", 10)
+  var outlines = List<Text?>()
+  for _ in 0..10 {
+    wait(100ms)
+    tab.press("d")
+    outlines.push(tab.attribute(css(".object"), "d"))
+  }
+
+  expect object_columns(tab).size == 11 and outlines[1..].all(it => it == outlines[9])
+}
+
+test "Press letters goes on as it began, and so does a roll that takes the object from the player" {
+  set_time_limit(2m)
+  tab = open_board()
+  tab.click("Press letters")
+  wait(600ms)
+  greeting = all_depths(tab)
+  hold_at_middle(tab)
+  tab.press("shift+r")
+  press_times(tab, "a", 5)
+  release(tab)
+  expect standing(tab) == 0
+  tab.type("Size", "100")
+  tab.click("Press letters")
+  for key in ["d", "e"] { press_times(tab, key, 3) }
+  wait(600ms)
+  expect all_depths(tab) == greeting
 }

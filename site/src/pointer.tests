@@ -2,7 +2,8 @@ import test_tabs { BrowserTab, css, wait }
 import ./camera { Camera }
 import ./frame
 import ./helpers {
-  canvas, is_object_in, object_columns, open_board, pixel_of, point_at, press_at, row_depths, standing,
+  canvas, is_object_in, object_columns, open_board, pixel_of, point_at, press_at, row_depths,
+  standing,
 }
 import ./keys
 import ./point { point, turned }
