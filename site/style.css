@@ -55,7 +55,8 @@ h1 { grid-area: title; font-size: 1.7rem; font-weight: 500; letter-spacing: 0; c
   cursor: crosshair;
 }
 
-#board:focus-visible { outline: 1px solid rgb(230 194 115 / 0.5); outline-offset: -1px; border-radius: 8px }
+/* The canvas reaches the words above and below it, so its ring is drawn in the picture's margin. */
+#board:focus-visible { outline: 1px solid rgb(230 194 115 / 0.5); outline-offset: -9px; border-radius: 16px }
 #board.on-frame { cursor: grab }
 
 /* The controls under the board. */
