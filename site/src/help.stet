@@ -40,6 +40,10 @@ pub view Help(on.close) {
       "and from in front it sends them back. Drag it to leave a wake."
     </p>
     <p>
+      "While you hold it in, change Size or Turn to swell it or steer it, with A, D, Q and E or a "
+      "second finger on a slider. A change of side or of object waits for the next press."
+    </p>
+    <p>
       "Every pin has its own friction, so a tilt only frees the loose ones. Tap the board to shake "
       "the rest. A right click taps it wherever you point."
     </p>

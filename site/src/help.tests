@@ -26,6 +26,7 @@ test "the help lists the keys, and Escape closes it" {
   expect tab.texts(css("dialog dl"))[0].contains("Roll it flat Shift R")
   expect tab.texts(css("dialog dl"))[0].contains("Take a cast C")
   expect tab.has_text(role(:dialog), "Put back makes the whole board match it again")
+  expect tab.has_text(role(:dialog), "While you hold it in, change Size or Turn")
   tab.press("escape")
   expect tab.count(role(:dialog)) == 0
 }
