@@ -46,6 +46,8 @@ pub fn resize(percent: Int) { @size = percent.clamp(smallest, largest) }
 
 // A turn past half a circle comes round the other way.
 pub fn turn_to(degrees: Int) {
+  claim (@turn - degrees) % 360 == 0
+
   @turn = if -180 <= degrees <= 180 { degrees } else { (degrees + 180).floor_mod(360) - 180 }
 }
 

@@ -48,7 +48,7 @@ pub type Phase = holding | finishing | withdrawing
 
 // The size and turn that an object is on its way to. `degrees_left` is clockwise, and may be more
 // than a circle, so it also says which way round to go.
-pub data Adjustment { size: F64, degrees: F64, degrees_left: Int, ticks_left: Int }
+pub data Adjustment { size: F64, degrees: F64, degrees_left: i32, ticks_left: Int }
   where 1 <= ticks_left <= adjusting_ticks
 
 // While the object is sliding to its pose, it takes up all the room that it passes through.
@@ -61,6 +61,14 @@ pub data Hand {
 }
 
 pub fn Hand.degrees_left(self) -> Int { @adjustment?.degrees_left else 0 }
+
+pub spec fn Hand.ticks_left(self) -> Int { @adjustment?.ticks_left else 0 }
+
+// The size and turn that the object has, or is on its way to.
+pub fn Hand.goal(self) -> (F64, F64) {
+  wanted = @adjustment else return (@stroke.pose.size, @stroke.pose.degrees)
+  (wanted.size, wanted.degrees)
+}
 
 pub fn Hand.solid(self) -> Solid {
   reach = @stroke.shape.reach(@stroke.pose, @sunk, sliding_from: @sliding_from)
@@ -103,6 +111,16 @@ pub fn Hand.next_steps(self) -> List<Hand> {
     }
   }
 
+  // If it has, each tick brings it nearer, the way round that was asked, and it prints there.
+  claim every step in result { identical(step.goal(), @goal()) }
+  claim result[result.size - 1].ticks_left() == max(@ticks_left() - 1, 0)
+  claim min(@degrees_left() + 1, 0)
+    <= result[result.size - 1].degrees_left()
+    <= max(@degrees_left() - 1, 0)
+  claim if @adjustment is not none {
+    every step in result { step.phase == @phase }
+  }
+
   // It never jumps: each step slides on from where the object was, or else leaves it there.
   claim every i, step in result {
     before = if i == 0 { self } else { result[i - 1] }
@@ -123,6 +141,9 @@ pub fn Hand.next_steps(self) -> List<Hand> {
 
   var steps = List<Hand>(), stroke = @stroke
   for step in 1..=count {
+    // The list can't outgrow memory, so other proofs know that this returns.
+    invariant steps.size == step - 1 and count <= 1 << 32
+
     sliding_from = stroke.pose
     part = F64(step) / F64(count)
     stroke.pose.place = from.place.mix(to.place, part)
@@ -153,7 +174,7 @@ fn Hand.next_pose(self) -> (Pose, Adjustment?) {
     return (Pose { ..pose, size: wanted.size, degrees: wanted.degrees }, none)
   }
 
-  degrees_left = wanted.degrees_left * ticks_left / wanted.ticks_left
+  degrees_left = i32(Int(wanted.degrees_left) * ticks_left / wanted.ticks_left)
   size = pose.size + (wanted.size - pose.size) / F64(wanted.ticks_left)
   degrees = wanted.degrees - F64(degrees_left)
   (Pose { ..pose, size, degrees }, Adjustment { ..wanted, degrees_left, ticks_left })

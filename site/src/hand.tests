@@ -70,7 +70,7 @@ test "an object is sized and turned in small steps, the way that was asked, and 
 ) {
   if phase == :withdrawing { return }
   (size, degrees) = (F64(percent) / 100.0, F64((way + 180).floor_mod(360) - 180))
-  adjustment = Adjustment { size, degrees, degrees_left: way, ticks_left: adjusting_ticks }
+  adjustment = Adjustment { size, degrees, degrees_left: i32(way), ticks_left: adjusting_ticks }
   place = point(3.0, 4.0)
   var hand = Hand { stroke: stroke_between(place, place, 50), phase, sunk: travel, adjustment }
   var turned_so_far = 0.0

@@ -27,6 +27,12 @@ pub type Aim = place(Point) | spot(Point)
 pub var toy = opening_toy()
 pub var holder: Holder? = none
 
+// The hand only holds an object for the player, and keeps to the Size and Turn that are shown.
+tested claim @holder is not none or @toy.hand?.phase != :holding
+
+tested claim @toy.hand?.phase != :holding
+  or @toy.hand?.goal() == (F64(choice.size) / 100.0, F64(choice.turn))
+
 pub var aim: Aim? = none
 var kept_place = point(0.0, 0.0)
 
@@ -114,10 +120,18 @@ pub fn hover(wanted: Aim?) {
   @aim = wanted
 }
 
+// Whether any object that's being held has the Size and Turn that are shown, or is on its way to
+// them.
+spec fn is_following(held_in: Toy, size: Int, turn: Int) -> Bool {
+  held = held_in.hand else return true
+  held.phase != :holding or identical(held.goal(), (F64(size) / 100.0, F64(turn)))
+}
+
 // There's one object, so it's refused while someone else has it.
 pub fn grab(by: Holder, place: Point) {
   claim @toy.is_only_pushed_since(old @toy)
   claim @toy.presses_from(choice.side) or identical(@toy, old @toy)
+  claim is_following(@toy, choice.size, choice.turn) or identical(@toy, old @toy)
 
   if @holder is not none { return }
   @toy.grab(choice.stroke_at(place) else return)
@@ -136,6 +150,12 @@ pub fn drag(by: Holder, way: Point) {
 }
 
 pub fn resize(percent: Int) {
+  claim @toy.board.pins == old @toy.board.pins
+  claim old @toy.hand?.phase == :holding or identical(@toy, old @toy)
+  claim if old is_following(@toy, choice.size, choice.turn) {
+    is_following(@toy, choice.size, choice.turn)
+  }
+
   before = choice.size
   choice.resize(percent)
 
@@ -145,6 +165,13 @@ pub fn resize(percent: Int) {
 
 // The object turns by the whole difference, even where the figure that's shown comes round.
 pub fn turn_to(degrees: Int) {
+  claim @toy.board.pins == old @toy.board.pins
+  claim old @toy.hand?.phase == :holding or identical(@toy, old @toy)
+  claim is_following(@toy, choice.size, choice.turn)
+  claim if old @toy.hand is some(held) and held.phase == :holding {
+    @toy.hand?.degrees_left() == held.degrees_left() + degrees - old choice.turn
+  }
+
   way = degrees - choice.turn
   choice.turn_to(degrees)
   adjust_held(way)
@@ -163,6 +190,7 @@ pub fn let_go(by: Holder) {
 
 pub fn drop() {
   claim @toy.board.pins == old @toy.board.pins
+  claim @toy.hand?.phase != :holding
 
   @holder = none
   @toy.let_go()

@@ -32,7 +32,7 @@ pub spec fn is_on_course(toy: Toy, hole: Hole, depth: Depth) -> Bool {
 }
 
 // All that can happen to the toy without cutting Put back short.
-pub type Event = tick | lean(Tilt) | tap(Point, u32) | drag(Point) | let_go
+pub type Event = tick | lean(Tilt) | tap(Point, u32) | drag(Point) | adjust(F64, F64, Int) | let_go
 
 // The depth at which Put back leaves a pin. It's none if the pin's friction is overcome in any
 // tick, or the events end before Put back does.
@@ -53,6 +53,7 @@ pub fn depth_after(take start: Toy, cast: Cast, events: [Event], hole: Hole) -> 
       :lean(tilt) => toy.lean(tilt)
       :tap(place, seed) => toy.tap(place, seed)
       :drag(aim) => toy.drag(aim)
+      :adjust(size, degrees, way) => toy.adjust(size, degrees, way)
       :let_go => toy.let_go()
     }
   }

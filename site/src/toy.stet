@@ -40,7 +40,7 @@ pub type Toy {
   claim every method {
     every pin in old @board.pins { @board.pins[pin.hole].friction == pin.friction }
   }
-  // Leaning, tapping, dragging and letting go move no pin, and don't swing the board, until a tick.
+  // Nothing but a new press moves a pin, and nothing swings the board, until a tick.
   claim every pub method except [tick, grab, perform] { @board.pins == old @board.pins }
   claim every pub method except [tick] { @tilt == old @tilt }
   // The board is never tilted or shaken unless the player has asked for it.
@@ -116,8 +116,17 @@ pub fn Toy.drag(edit self, aim: Point) {
 // Has the object that's being held come to this size and turn. `way` is how far clockwise that turn
 // is from the one that was last asked for.
 pub fn Toy.adjust(edit self, size: F64, degrees: F64, way: Int) {
+  claim if old @hand is some(held) and held.phase == :holding {
+    @hand is some(now)
+      and identical(now, Hand { ..held, adjustment: now.adjustment })
+      and identical(now.goal(), (size, degrees))
+      and now.degrees_left() == held.degrees_left() + way
+  } else {
+    identical(self, old self)
+  }
+
   if @hand is some(held) and held.phase == :holding {
-    degrees_left = held.degrees_left() + way
+    degrees_left = i32(held.degrees_left() + way)
     adjustment = Adjustment { size, degrees, degrees_left, ticks_left: adjusting_ticks }
     @move_to(Hand { ..held, adjustment })
   }
