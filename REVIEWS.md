@@ -52,3 +52,50 @@ Nothing that I tried lost a cast, panicked, or left a pin inside an object. It c
   a blank slab.
 - **Right-to-left text has its closing mark at the wrong end.** In "שלום עולם!" the "!" is pressed
   to the right of the last word, where that line begins.
+
+## 2027-01-09, a second look, at 97f77fe
+
+The code is as it was for the review above, so its two bugs still stand. I looked elsewhere, again
+in Chromium with emulated touch, and found one small bug. I saw no panic, and no cast went without
+its question being answered. These all worked:
+
+- The keys after using the sliders, the dialogs and the toasts. A pen, two mouse buttons let go
+  outside the board, and a finger's tap on a slider while Space, the mouse or a finger holds.
+- Back, a reload and a frozen tab while another tab changed the shelf, and a damaged sound setting.
+- Enter held down on six buttons, and a quick double tap on Throw away in six small windows.
+- Casts of one pin, one row, two far corners and random depths, each put back twice over a horse and
+  compared pin by pin. Put back at 25° each way left fewer pins astray than were loose.
+- Typing through an input method, Save a picture, high contrast, and the sound's level, measured in
+  play, at rest and switched off.
+
+### Bugs
+
+**1. While an object is held in front, T taps the top of the frame and not the marks.**
+
+- Input: Roll all out, and choose the Fingertip and In front. Aim 40 left of the middle and 28 below
+  it, and hold Space or the mouse button, so that the marks show there. Press T.
+- Right answer: the tap starts at the marks. The help says "Space presses at the marks, and T taps
+  there", and T does start there if it's pressed just before Space.
+- What it did: it tapped the top rail, at a different place each time. A tenth of a second later,
+  300 to 500 pins had slipped along the top, and in four tries none was within 45 pitches of the
+  marks. T also taps the top just after a press, when the marks are hidden but the aim is kept.
+
+### For the owner to decide
+
+- **Press letters drops whole letters off the board, with no warning, if Size or Turn is set.** At
+  150%, "HAPPY BIRTHDAY" is pressed as HAPPY / IRTHDA. At 100% and 90°, NEIGH loses part of its N
+  and H. The rule is that every typed character is pressed whole. Size and Turn stay as the last
+  object left them, and Press letters shows no marks first.
+- **A double click on Keep it presses the chosen cast into the relief,** since the second click
+  lands on the pins under the closed question. It can't be undone.
+- **On a phone, Throw it away can open right under the finger that tapped Throw away.** A second tap
+  0.35 s later is ignored, but one 0.45 s later throws the cast away. The window was 390 by 844,
+  scrolled down 569 px.
+- **A fast stroke cuts its corners.** A V of 80 by 50 pitches, drawn with the Fingertip in a quarter
+  of a second, ends 10 pitches short of the point that it reaches when drawn in a second.
+- **From in front, a click can miss the low pin that it's on.** With every pin at 30, the Fingertip
+  at 50%, clicked on a pin 36 right of the middle, made its dent 2 pitches away and left that pin.
+- **E does nothing while Shift is down,** though Shift is how the arrow keys steer finely. Nor does
+  that key work with a Russian layout.
+- **In a tall, narrow window, the focus can hide behind the board.** At 390 by 844, going back by
+  Shift+Tab from the last button leaves each of the drawer's twelve things out of sight in its turn.
