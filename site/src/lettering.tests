@@ -1,7 +1,9 @@
 import test_tabs { BrowserTab, css, wait }
-import ./helpers { all_depths, looks_raised, open_board, point_at, press_at, row_depths, standing }
-import ./holes { position, row_spacing }
-import ./point { Point }
+import ./helpers {
+  all_depths, canvas, looks_raised, open_board, point_at, press_at, roll, row_depths, standing,
+}
+import ./holes { Hole, columns, hole_count, neighbors, position, row_spacing, rows }
+import ./point { Point, point, turned }
 
 with test_tabs
 
@@ -96,4 +98,104 @@ test "a greeting's lines are pressed apart, centered, and as large as their room
 test "lines that are shrunk a long way still have a row of pins between them" {
   set_time_limit(2m)
   expect bands_of(open_board(), "Happy WWWWWWWWWWWl").size == 2
+}
+
+// The holes whose pins are deeper than 50.
+fn print_in(depths: [Int]) -> List<Hole> {
+  List.filled_by(hole_count, hole => Hole(hole)).filter(hole => depths[hole] > 50)
+}
+
+// How wide and high a print is, along the sides of a rectangle that's turned this far.
+fn extent_of(depths: [Int], turn: Int = 0) -> Point {
+  places = print_in(depths).map(hole => turned(position(hole), -F64(turn).to_radians()))
+  var low = places[0], high = places[0]
+  for place in places { (low, high) = (low.min(place), high.max(place)) }
+  high - low
+}
+
+fn reaches_rim(depths: [Int]) -> Bool {
+  print_in(depths).any(hole => {
+    hole / columns == 0 or hole / columns == rows - 1 or (hole + 1) % columns <= 1
+  })
+}
+
+// How many parts of a print stand apart from each other.
+fn letter_count(depths: [Int]) -> Int {
+  var unseen = Set.of(print_in(depths)), count = 0
+  for first in print_in(depths) {
+    if unseen.has(first) { count += 1 }
+    var waiting: List<Hole> = [first]
+    while waiting.pop() is some(hole) {
+      if not unseen.has(hole) { continue }
+      _ = unseen.swap_remove(hole)
+      waiting.extend(neighbors(hole))
+    }
+  }
+
+  count
+}
+
+// What Press letters makes of the text in the box, on a flat board.
+fn pressed_at(tab: BrowserTab, size: Int, turn: Int) -> List<Int> {
+  roll(tab, "Roll flat")
+  tab.type("Size", "{size}")
+  tab.type("Turn", "{turn}")
+  tab.click("Press letters")
+  wait(600ms)
+  expect tab.value("Size") == "{size}" and tab.value("Turn") == "{turn}"
+  all_depths(tab)
+}
+
+test "Enter shrinks a greeting that's too wide until all its letters are on the pins" {
+  set_time_limit(2m)
+  tab = open_board()
+  tab.type("Size", "150")
+  tab.type("Letters to press", "HAPPY BIRTHDAY")
+  tab.press("enter")
+  wait(600ms)
+  depths = all_depths(tab)
+  expect letter_count(depths) == 13 and not reaches_rim(depths)
+  expect 86.0 <= extent_of(depths).x <= 93.0 and tab.value("Size") == "150"
+  expect pressed_at(tab, 200, 0) == depths
+}
+
+test "Press letters shrinks a word that's turned until it's whole" {
+  set_time_limit(2m)
+  tab = open_board()
+  downward = pressed_at(tab, 100, 90)
+  expect letter_count(downward) == 5 and not reaches_rim(downward)
+  expect 56.0 <= extent_of(downward).y <= 63.0
+  slanting = pressed_at(tab, 200, 45)
+  expect letter_count(slanting) == 5 and not reaches_rim(slanting)
+  expect extent_of(slanting).y >= 52.0 and extent_of(slanting, turn: 45).y < 16.0
+}
+
+test "Press letters leaves text that fits just as Space presses it in the middle" {
+  set_time_limit(2m)
+  (text, size, turn, about) = each(
+    ("NEIGH", 100, 0, point(85.0, 17.0)),
+    ("NEIGH", 50, 90, point(9.0, 42.0)),
+    ("I", 150, 0, point(13.0, 47.0)),
+  )
+
+  tab = open_board()
+  tab.type("Letters to press", text)
+  tab.type("Size", "{size}")
+  tab.type("Turn", "{turn}")
+  tab.press_in(css(canvas), "space")
+  wait(600ms)
+  aimed = all_depths(tab)
+  expect pressed_at(tab, size, turn) == aimed and (extent_of(aimed) - about).length() < 1.5
+}
+
+test "letters that the player aims keep the Size shown, and may overhang" {
+  set_time_limit(2m)
+  tab = open_board()
+  tab.type("Size", "200")
+  tab.click("Letters")
+  press_at(tab, 0.0, 0.0)
+  depths = all_depths(tab)
+
+  // The N and the H are off the sides.
+  expect letter_count(depths) == 3 and extent_of(depths).y.is_near(36.0, 1.5)
 }
