@@ -1,3 +1,4 @@
+import random
 import test_tabs { BrowserTab, css, wait }
 import ./helpers {
   all_depths, canvas, looks_raised, open_board, point_at, press_at, roll, row_depths, standing,
@@ -198,4 +199,27 @@ test "letters that the player aims keep the Size shown, and may overhang" {
 
   // The N and the H are off the sides.
   expect letter_count(depths) == 3 and extent_of(depths).y.is_near(36.0, 1.5)
+}
+
+// A clear rim isn't enough, since a whole letter can miss the board. So each print is measured
+// against the one at 100%, which is itself only known to a pitch.
+test "at any Size and Turn, Press letters prints the whole text, as large as its room allows" {
+  set_time_limit(6m)
+  (text, seed) = each(("NEIGH", 1), ("L", 2), ("THE HERD FEED BELOW", 3))
+  tab = open_board()
+  tab.type("Letters to press", text)
+  natural = extent_of(pressed_at(tab, 100, 0)) + point(0.5, 0.5)
+  var rng = random.new(seed)
+  for _ in 0..5 {
+    (size, turn) = (50 + 10 * rng.below(16), 15 * rng.below(25) - 180)
+    (sine, cosine) = (F64(turn).to_radians().sin().abs(), F64(turn).to_radians().cos().abs())
+    most_across = 92.0 / (natural.x * cosine + natural.y * sine)
+    most_down = 62.0 / (natural.x * sine + natural.y * cosine)
+    expected = natural * min(F64(size) / 100.0, min(most_across, most_down))
+
+    depths = pressed_at(tab, size, turn)
+    extent = extent_of(depths, turn: turn)
+    expect not reaches_rim(depths)
+    expect extent.x.is_near(expected.x, 2.5) and extent.y.is_near(expected.y, 2.5)
+  }
 }
