@@ -1,6 +1,7 @@
 // Turns typed text into a mould. The browser inks the letters, and the rest happens here.
 import unicode
-import ./mould { Mould }
+import ./mould { Mould, Pose }
+import ./point { Point, point, turned }
 import ./sculpt { rounded }
 
 // The letters are inked at this font size, in cells.
@@ -12,6 +13,10 @@ const least_gap = 4
 // The most room that text takes on the board at its natural size, in pitches.
 const widest = 88.0
 const tallest = 52.0
+
+// The most room that Press letters gives it once it's sized and turned, which is clear of the rim.
+const widest_print = 92.0
+const tallest_print = 62.0
 
 // This keeps a single letter or a period from being blown up to fill the board.
 const largest_cell = 0.8
@@ -139,6 +144,33 @@ pub fn emboss(inked: [Bool], width: Size, height: Size) -> Mould? {
   heights = distances_inside(joined, width, height).map(inside => rounded(inside, 2.5))
   span = F64(width) * min(largest_cell, min(widest / F64(width), tallest / F64(height)))
   Mould { width, height, heights, span }
+}
+
+// Holds letters at the board's middle. They have this size, unless they have to be smaller for the
+// rectangle round their ink to fit its room.
+pub fn fitted_pose(letters: Mould, size: F64, degrees: F64) -> Pose {
+  var fitted = size
+  for corner in corners_of(letters) {
+    place = turned(corner, degrees.to_radians())
+    share = max(2.0 * place.x.abs() / widest_print, 2.0 * place.y.abs() / tallest_print)
+    if share * fitted > 1.0 { fitted = 1.0 / share }
+  }
+
+  Pose { size: fitted, degrees }
+}
+
+// The corners of the rectangle round the ink, in pitches from the mould's middle.
+fn corners_of(letters: Mould) -> List<Point> {
+  whole = point(F64(letters.width), F64(letters.height))
+  var low = whole, high = point(0.0, 0.0)
+  for cell, height in letters.heights {
+    if height == 0.0 { continue }
+    top_left = point(F64(cell % letters.width), F64(cell / letters.width))
+    (low, high) = (low.min(top_left), high.max(top_left + point(1.0, 1.0)))
+  }
+
+  (from, to) = (low - whole / 2.0, high - whole / 2.0)
+  [from, point(to.x, from.y), to, point(from.x, to.y)].map(it => it * (letters.span / whole.x))
 }
 
 // Where two inked cells only meet at a corner, this inks one beside them. Otherwise a slanting

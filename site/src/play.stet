@@ -3,9 +3,10 @@ import ./aiming { Target }
 import ./board { Depth, Side, travel }
 import ./camera { Camera }
 import ./choice { mould_of }
+import ./emboss { fitted_pose }
 import ./forces { max_tilt, pull_at }
 import ./frame { kept_in_frame, outer_corner }
-import ./hand { Shape }
+import ./hand { Shape, Stroke }
 import ./holes { Hole }
 import ./point { Point, point }
 import ./routines
@@ -196,12 +197,16 @@ pub fn drop() {
   @toy.let_go()
 }
 
+// Nobody aims these letters, so they're shrunk if they wouldn't all be on the pins.
 pub fn press_letters() {
   claim @toy.is_only_pushed_since(old @toy)
   claim @toy.presses_from(choice.side) or identical(@toy, old @toy)
 
   choice.choose(:letters)
-  @toy.perform([choice.stroke_at(point(0.0, 0.0)) else return])
+  letters = choice.letters else return
+  stroke = choice.stroke_at(point(0.0, 0.0)) else return
+  pose = fitted_pose(letters, stroke.pose.size, stroke.pose.degrees)
+  @toy.perform([Stroke { ..stroke, pose }])
 }
 
 pub fn lean(degrees: Int) {
