@@ -1,4 +1,5 @@
 // Steps and questions that the page's tests share. Places are in pitches from the board's middle.
+import json { Json }
 import test_tabs { BrowserTab, TestColor, css, open_blank_tab, wait }
 import ./board { Depth }
 import ./camera { Camera, head_height, picture_width }
@@ -70,6 +71,19 @@ pub fn all_depths(tab: BrowserTab, tilt: Tilt = 0) -> List<Int> {
   }
 
   depths
+}
+
+data Record { depths: List<Int> }
+Record is Json
+
+// The depth of the pin in each hole, read from a cast that's then removed. It's quick, and leaves
+// the aim and the focus alone. Some pin has to be out, and the shelf has to be empty.
+pub fn depths_now(tab: BrowserTab) -> List<Int> {
+  tab.press("c")
+  [key] = tab.stored_keys(:unsent) else panic("there's just one cast")
+  text = tab.stored(:unsent, key) else panic("it's stored")
+  tab.store(:unsent, key, none)
+  (json.try_decode<Record>(text) else panic("it has depths")).depths
 }
 
 pub fn is_object_in(tab: BrowserTab) -> Bool { tab.attribute(css(".object"), "d") != "" }

@@ -1,7 +1,8 @@
 import random
 import test_tabs { BrowserTab, css, wait }
 import ./helpers {
-  all_depths, canvas, looks_raised, open_board, point_at, press_at, roll, row_depths, standing,
+  all_depths, canvas, depths_now, looks_raised, open_board, point_at, press_at, roll, row_depths,
+  standing,
 }
 import ./holes { Hole, columns, hole_count, neighbors, position, row_spacing, rows }
 import ./point { Point, point, turned }
@@ -144,7 +145,7 @@ fn pressed_at(tab: BrowserTab, size: Int, turn: Int) -> List<Int> {
   tab.click("Press letters")
   wait(600ms)
   expect tab.value("Size") == "{size}" and tab.value("Turn") == "{turn}"
-  all_depths(tab)
+  depths_now(tab)
 }
 
 test "Enter shrinks a greeting that's too wide until all its letters are on the pins" {
@@ -185,7 +186,7 @@ test "Press letters leaves text that fits just as Space presses it in the middle
   tab.type("Turn", "{turn}")
   tab.press_in(css(canvas), "space")
   wait(600ms)
-  aimed = all_depths(tab)
+  aimed = depths_now(tab)
   expect pressed_at(tab, size, turn) == aimed and (extent_of(aimed) - about).length() < 1.5
 }
 
