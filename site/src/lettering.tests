@@ -224,3 +224,19 @@ test "at any Size and Turn, Press letters prints the whole text, as large as its
     expect extent.x.is_near(expected.x, 2.5) and extent.y.is_near(expected.y, 2.5)
   }
 }
+
+test "a greeting makes the same print with full-width, no-break or thin spaces" {
+  set_time_limit(3m)
+  tab = open_board()
+  tab.type("Letters to press", "Good morning Ken")
+  ordinary = pressed_at(tab, 100, 0)
+  spaces = ["\u{3000}", "\u{a0}", "\u{202f}", "\u{2009}"]
+  padded = "\u{3000}Good\u{a0} morning Ken\u{3000}"
+  for text in spaces.map(space => "Good{space}morning{space}Ken") + [padded] {
+    tab.type("Letters to press", text)
+    expect pressed_at(tab, 100, 0) == ordinary
+  }
+
+  tab.type("Letters to press", "\u{3000}")
+  expect tab.is_disabled("Press letters")
+}
