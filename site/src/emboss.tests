@@ -110,6 +110,34 @@ test "any text is broken where a plain search says, with each character once, wh
   expect lines_of(if is_padded { " {text} ".replace(" ", "  ") } else { text }) == expected
 }
 
+// Every character that has the property White_Space, from Unicode's PropList.txt.
+const white_space = "\t\n\u{b}\u{c}\r \u{85}\u{a0}\u{1680}\u{2000}\u{2001}\u{2002}\u{2003}\u{2004}"
+  + "\u{2005}\u{2006}\u{2007}\u{2008}\u{2009}\u{200a}\u{2028}\u{2029}\u{202f}\u{205f}\u{3000}"
+
+type SpaceKind = Int where 0 <= it < 25
+type Gap = List<SpaceKind> where it.size <= 3
+
+// Only its lines are inked, so text that has the same lines makes the same print.
+test "text has the same lines whichever kinds of space are before, between and after its words" (
+  parts: [(Gap, WordSize); 4],
+  end: Gap,
+) {
+  spaces = unicode.char_indices(white_space).list().map(it => it.1)
+  var typed = "", ordinary = ""
+  for (gap, size) in parts[..].map(it => (it.0, Int(it.1))) + [(end, 0)] {
+    for kind in gap { typed.push_char(spaces[kind]) }
+    typed.add("é".repeat(size))
+    ordinary.add(" ".repeat(gap.size) + "é".repeat(size))
+  }
+
+  expect lines_of(typed) == lines_of(ordinary)
+}
+
+test "a character that's invisible, but isn't white space, stays in its word" {
+  unseen = each("\u{180e}", "\u{200b}", "\u{2060}", "\u{feff}")
+  expect lines_of("Good{unseen}bye") == ["Good{unseen}bye"]
+}
+
 test "ink rises from its edge to its middle, evenly on every side" {
   block = List.filled_by(81, cell => 1 <= cell % 9 <= 7 and 1 <= cell / 9 <= 7)
   mould = emboss(block, 9, 9) else panic("the block has ink")
