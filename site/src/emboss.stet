@@ -27,7 +27,9 @@ const longest_uncut_word = 12
 const longest_easy_line = 10
 
 pub fn lines_of(text: Str) -> List<Text> {
-  tidied = text.words().list().join(" ")
+  // `unicode.words` would also split at U+FEFF, which isn't white space.
+  words = unicode.split_where(text, it => it.is_space()).filter(word => not word.is_empty())
+  tidied = words.join(" ")
   characters = unicode.graphemes(tidied).list()
   split_at(characters, breaks_in(characters)).map(line => line.join(""))
 }
