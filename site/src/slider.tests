@@ -1,0 +1,66 @@
+// Fingers on the three sliders.
+import test_tabs { BrowserTab, css, wait }
+import ./helpers { canvas, is_object_in, object_columns, open_board, pixel_of }
+import ./point { Point, point }
+
+with test_tabs
+
+fn open_tall_board() -> BrowserTab {
+  tab = open_board()
+  tab.resize(1280, 1000)
+  tab.click("Rolling pin")
+  tab
+}
+
+fn hold_by_finger(tab: BrowserTab) {
+  middle = pixel_of(tab, point(0.0, 0.0))
+  tab.finger_down(css(canvas), middle.x, middle.y)
+  wait(300ms)
+}
+
+// Where the knob is when the page opens. It's 16 pixels wide.
+fn knob_of(tab: BrowserTab, slider: Str) -> Point {
+  box = tab.bounding_box(slider)
+  part = if slider == "Size" { 1.0 / 3.0 } else { 0.5 }
+  point(8.0 + (box.width - 16.0) * part, box.height / 2.0)
+}
+
+fn move_to(tab: BrowserTab, slider: Str, spot: Point) {
+  tab.finger_move(slider, spot.x, spot.y, finger: 2)
+}
+
+test "a second finger that trembles as it lands still slides Turn, Size and Tilt" {
+  set_time_limit(3m)
+  tremble = each(point(0.0, 1.0), point(0.0, -1.0), point(0.3, 0.5))
+  tab = open_tall_board()
+  hold_by_finger(tab)
+  upright = object_columns(tab)
+  for slider in ["Turn", "Size", "Tilt"] {
+    knob = knob_of(tab, slider)
+    tab.finger_down(slider, knob.x, knob.y, finger: 2)
+    for across in [0.0, 24.0, 48.0, 60.0] {
+      move_to(tab, slider, knob + point(max(across, tremble.x), tremble.y))
+    }
+
+    tab.finger_up(finger: 2)
+    wait(300ms)
+    if slider == "Turn" {
+      expect tab.value("Turn") == "150" and object_columns(tab) != upright
+    }
+  }
+
+  expect tab.texts(css("output[for=size], output[for=turn]")) == ["160%", "150°"]
+  expect tab.has_text(css("#tilt-reading"), "18° forward") and is_object_in(tab)
+}
+
+test "a lone finger that swipes up from a slider scrolls the page" {
+  set_time_limit(2m)
+  tab = open_board()
+  tab.resize(390, 664)
+  knob = knob_of(tab, "Turn")
+  tab.finger_down("Turn", knob.x, knob.y)
+  before = tab.bounding_box("Turn").y
+  tab.finger_move("Turn", knob.x, knob.y - 100.0)
+  tab.finger_up()
+  expect tab.bounding_box("Turn").y < before - 50.0 and tab.value("Turn") == "0"
+}
