@@ -1,4 +1,5 @@
 // Fingers on the three sliders.
+import random
 import test_tabs { BrowserTab, css, wait }
 import ./helpers { canvas, is_object_in, object_columns, open_board, pixel_of }
 import ./point { Point, point }
@@ -63,4 +64,40 @@ test "a lone finger that swipes up from a slider scrolls the page" {
   tab.finger_move("Turn", knob.x, knob.y - 100.0)
   tab.finger_up()
   expect tab.bounding_box("Turn").y < before - 50.0 and tab.value("Turn") == "0"
+}
+
+// It finds the sliders on the page, so it also tries any that are added.
+test "however a second finger strays, it slides each slider as far as a lone, level one does" {
+  set_time_limit(4m)
+  tab = open_tall_board()
+  var rng = random.new(3)
+  for name in tab.texts(css("label[for]")) {
+    box = tab.bounding_box(name)
+    for _ in 0..3 {
+      start = point(box.width * (0.1 + 0.8 * rng.float()), box.height / 2.0)
+      stops = List.filled_by(4, _ => box.width * (1.2 * rng.float() - 0.1))
+
+      // A lone finger is only heard once it has gone some way.
+      tab.finger_down(name, start.x, start.y, finger: 2)
+      move_to(tab, name, start + point(30.0, 0.0))
+      var expected = List<Text>()
+      for x in stops {
+        move_to(tab, name, point(x, start.y))
+        expected.push(tab.value(name))
+      }
+
+      tab.finger_up(finger: 2)
+      hold_by_finger(tab)
+      tab.finger_down(name, start.x, start.y, finger: 2)
+      move_to(tab, name, start + point(0.0, 60.0 * rng.float() - 30.0))
+      for i, x in stops {
+        // It goes on sliding if the object is let go meanwhile.
+        if i == 3 { tab.finger_up() }
+        move_to(tab, name, point(x, start.y + 100.0 * rng.float() - 80.0))
+        expect tab.value(name) == expected[i]
+      }
+
+      tab.finger_up(finger: 2)
+    }
+  }
 }
