@@ -3,6 +3,7 @@ import ./board { Side }
 import ./choice
 import ./finish { Finish }
 import ./play
+import ./slider { Slider }
 import ./stage
 
 pub view PressSettings() {
@@ -16,25 +17,23 @@ pub view PressSettings() {
       }
     </div>
     <label for="size">"Size"</label>
-    <input
+    <Slider
       id="size"
-      type="range"
       min={choice.smallest}
       max={choice.largest}
       step="10"
-      value={choice.size}
-      on.input={play.resize(value)}
+      setting={choice.size}
+      on.slide={play.resize(value)}
     />
     <output for="size">"{choice.size}%"</output>
     <label for="turn">"Turn"</label>
-    <input
+    <Slider
       id="turn"
-      type="range"
-      min="-180"
-      max="180"
+      min={-180}
+      max={180}
       step="15"
-      value={choice.turn}
-      on.input={play.turn_to(value)}
+      setting={choice.turn}
+      on.slide={play.turn_to(value)}
     />
     <output for="turn">"{choice.turn}°"</output>
   </div>

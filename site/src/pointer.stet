@@ -22,6 +22,9 @@ var tilter: Tilter? = none
 
 // Where in the picture the pointer that has the object last was.
 var held_spot = point(0.0, 0.0)
+var is_held_by_touch = false
+
+pub live is_finger_holding = play.holder is some(:pointer(_)) and @is_held_by_touch
 
 // Whether the pointer would take hold of the frame, or already has.
 pub live is_on_frame = play.holder is none
@@ -39,6 +42,7 @@ pub fn down(event: PointerEvent) {
     }
   } else if play.holder is none {
     @held_spot = spot_of(event)
+    @is_held_by_touch = event.touch
     play.grab(:pointer(event.id), place_at(@held_spot))
   }
 }

@@ -52,6 +52,10 @@ test "a second finger that trembles as it lands still slides Turn, Size and Tilt
 
   expect tab.texts(css("output[for=size], output[for=turn]")) == ["160%", "150°"]
   expect tab.has_text(css("#tilt-reading"), "18° forward") and is_object_in(tab)
+
+  // The knobs still follow the keys.
+  for key in ["a", "q", "w"] { tab.press(key) }
+  expect [tab.value("Size"), tab.value("Turn"), tab.value("Tilt")] == ["150", "135", "13"]
 }
 
 test "a lone finger that swipes up from a slider scrolls the page" {

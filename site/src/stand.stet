@@ -3,6 +3,7 @@ import icons { Icon }
 import ./forces { Tilt, max_tilt }
 import ./holes { hole_count }
 import ./play
+import ./slider { Slider }
 import ./steady { Steady }
 
 fn describe(tilt: Tilt) -> Text {
@@ -23,14 +24,13 @@ pub view Stand() {
       <Steady room_for={[reading_of(max_tilt, hole_count)]}>
         <output for="tilt" id="tilt-reading">{reading_of(@tilt, play.loose_count)}</output>
       </Steady>
-      <input
+      <Slider
         id="tilt"
-        type="range"
         min={-max_tilt}
         max={max_tilt}
         aria-valuetext={describe(@tilt)}
-        value={@tilt}
-        on.input={play.lean(value)}
+        setting={@tilt}
+        on.slide={play.lean(value)}
       />
     </div>
     <button disabled={@tilt == 0} on.click={play.lean(0)}>"Stand it up"</button>
