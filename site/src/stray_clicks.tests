@@ -1,7 +1,10 @@
 // Clicks and taps that come just after the one that closed the question or the help.
+import random
 import test_tabs { BrowserTab, css, wait }
-import ./helpers { all_depths, canvas, cast_names, is_object_in, open_board, press_at, standing }
-import ./point { Point, point }
+import ./helpers {
+  all_depths, canvas, cast_names, chosen, is_object_in, open_board, press_at, standing,
+}
+import ./point { Point, point, turned }
 
 with test_tabs
 
@@ -81,4 +84,101 @@ test "a click that's a second after Keep it, or 100 pixels from it, presses the 
   click_at(tab, css(canvas), spot + way)
   wait(600ms)
   expect standing(tab) > count + 400
+}
+
+type Tool = mouse | finger
+
+fn strike(tab: BrowserTab, tool: Tool, target: Str, spot: Point) {
+  if tool == :mouse { return click_at(tab, target, spot) }
+  offset = within(tab, target, spot)
+  tab.finger_down(target, offset.x, offset.y)
+  tab.finger_up()
+}
+
+// All that a click could change, with the pins as their count.
+fn state_of(tab: BrowserTab) -> (Text, List<Text>, Bool, Text?, Int) {
+  (
+    tab.screen(),
+    tab.texts(css("[aria-pressed=true]")),
+    tab.is_focused("How to play"),
+    tab.attribute("Sound", "aria-pressed"),
+    tab.downloads().size,
+  )
+}
+
+// A click outside the help closes it, so that can be over anything. This finds the controls on the
+// page, so it also tries any that are added.
+test "the second half of a double click or tap that closes the help works no control" {
+  set_time_limit(6m)
+  tool = each(Tool.mouse, Tool.finger)
+  tab = open_with_cast()
+  tab.resize(1280, 1000)
+  wait(3s)
+  before = (tab.texts(css("[aria-pressed=true]")), standing(tab))
+  boxes = tab.bounding_boxes(css("{canvas}, input, button:enabled"))
+  expect boxes.size > 30
+  for box in boxes {
+    spot = point(box.x + 0.2 * box.width, box.y + 0.5 * box.height)
+    tab.press_in("How to play", "enter")
+    wait(600ms)
+    strike(tab, tool, css("dialog"), spot)
+    wait(100ms)
+    closed = state_of(tab)
+    expect tab.count(css("dialog")) == 0
+    strike(tab, tool, css("main"), spot)
+    wait(200ms)
+    expect state_of(tab) == closed and not is_object_in(tab)
+  }
+
+  expect (tab.texts(css("[aria-pressed=true]")), standing(tab)) == before
+}
+
+// Each press is held for longer than half a second, since it's when it begins that counts.
+test "a press is ignored just if it begins within half a second and 30 pixels of the closing one" {
+  set_time_limit(4m)
+  tab = open_with_cast()
+  var rng = random.new(2)
+  for delay in [0ms, 450ms, 550ms] {
+    for pixels in [0.0, 28.0, 32.0] {
+      open_dialog(tab, "Throw away")
+      way = turned(point(pixels, 0.0), F64(rng.below(360)).to_radians())
+      offset = within(tab, css(canvas), middle_of(tab, "Keep it") + way)
+      tab.click("Keep it")
+      wait(delay)
+      tab.point_at(css(canvas), offset.x, offset.y)
+      tab.pointer_down()
+      wait(600ms)
+      expect is_object_in(tab) == (delay > 500ms or pixels > 30.0)
+      tab.pointer_up()
+    }
+  }
+}
+
+test "a third click is ignored too, and so is a right click, but keys work at once" {
+  set_time_limit(2m)
+  tab = open_with_cast()
+  relief = all_depths(tab)
+  open_dialog(tab, "Throw away")
+  spot = middle_of(tab, "Keep it")
+  tab.click("Keep it")
+  for _ in 0..2 { click_at(tab, css(canvas), spot) }
+  tab.right_click(css(canvas))
+  tab.press("d")
+  tab.press_in("Paw", "enter")
+  expect tab.value("Size") == "110" and chosen(tab) == ["Paw"]
+  wait(1s)
+  expect all_depths(tab) == relief
+}
+
+test "a click works at once if a key closed the help, even just after a click inside it" {
+  set_time_limit(2m)
+  key = each("escape", "enter")
+  tab = open_with_cast()
+  open_dialog(tab, "How to play")
+  spot = middle_of(tab, css("dialog p:nth-of-type(3)"))
+  click_at(tab, css("dialog"), spot)
+  tab.press_in("Close", key)
+  click_at(tab, css(canvas), spot)
+  wait(100ms)
+  expect is_object_in(tab)
 }
