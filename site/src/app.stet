@@ -16,6 +16,7 @@ import ./speaker
 import ./stage { Stage }
 import ./stand { Stand }
 import ./steady { Steady }
+import ./stray_clicks
 import ./toy { Toy }
 
 // A Toy's claims can't stop a control from swapping in a new toy or ticking it, so these do.
@@ -33,8 +34,15 @@ claim never uses Storage.set except [cast_store.save, cast_store.remove, speaker
 view Page() {
   <main
     class="dark"
-    on.pointerdown={speaker.wake()}
-    on.pointerup={speaker.wake()}
+    on.mount={stray_clicks.listen()}
+    on.pointerdown={
+      speaker.wake()
+      stray_clicks.down_on_page(event)
+    }
+    on.pointerup={
+      speaker.wake()
+      stray_clicks.up_on_page(event)
+    }
     on.keydown={
       speaker.wake()
       keys.on_page(event)

@@ -114,6 +114,9 @@ test "casts can be thrown away while storage is full, whether or not they're sto
   tab.press("c")
   discard(tab, "Cast 1")
   expect cast_names(tab) == ["Cast 2"]
+
+  // Any sooner, the second answer would be ignored as part of a double click.
+  wait(600ms)
   discard(tab, "Cast 2")
   expect cast_names(tab).is_empty() and tab.stored(:unsent, key_of(disk(40))) is none
 }

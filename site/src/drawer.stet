@@ -3,6 +3,7 @@ import browser
 import ./choice { Item }
 import ./mould { Mould }
 import ./play
+import ./stray_clicks
 import ./things { Thing }
 import ./thumbnail
 
@@ -33,6 +34,7 @@ pub view Compartment(item: Item, label: Str, mould: Frozen<Mould>?, ...button) {
 
 // A browser makes no click of a finger's tap while another finger is holding the object in.
 fn is_second_finger_tap(event: PointerEvent) -> Bool {
+  if stray_clicks.pointer_id == event.id { return false }
   is_inside = 0.0 <= event.x <= event.width and 0.0 <= event.y <= event.height
   event.touch and is_inside and play.holder is some(:pointer(_))
 }

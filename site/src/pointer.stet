@@ -4,6 +4,7 @@ import ./camera { picture_width }
 import ./forces { Tilt }
 import ./play { is_over_pins, place_at, target_at }
 import ./point { Point, distance, point }
+import ./stray_clicks
 
 const left_button = 0
 const right_button = 2
@@ -34,6 +35,7 @@ fn offset_of(event: PointerEvent) -> Point { point(event.x, event.y) }
 fn spot_of(event: PointerEvent) -> Point { offset_of(event) * (picture_width / event.width) }
 
 pub fn down(event: PointerEvent) {
+  if stray_clicks.is_stray(event) { return }
   if event.button == right_button { tap_if_on_board(event) }
   if event.button != left_button { return }
   if not is_over_pins(spot_of(event)) {
@@ -63,6 +65,7 @@ fn hear_other_button(event: PointerEvent) {
 }
 
 fn follow(event: PointerEvent) {
+  if event.touch and stray_clicks.pointer_id == event.id { return }
   spot = spot_of(event)
   if play.holder == :pointer(event.id) {
     // It goes as far as the pointer has, since a tilt may have swung it out from under the pointer.

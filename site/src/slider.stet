@@ -1,6 +1,7 @@
 // A slider that a second finger can work while the first holds an object.
 import browser
 import ./pointer
+import ./stray_clicks
 
 pub view Slider(setting: Int, min: Int, max: Int, on.slide: Int, ...input) {
   // It goes on sliding if the object is let go meanwhile.
@@ -9,6 +10,7 @@ pub view Slider(setting: Int, min: Int, max: Int, on.slide: Int, ...input) {
   // The browser ignores a finger whose first move is up or down, which it takes for a scroll. It
   // allows a lone finger some slack before it judges that, but a second finger none.
   fn follow(event: PointerEvent) {
+    if stray_clicks.pointer_id == event.id { return }
     if event.touch and pointer.is_finger_holding { @second_finger = event.id }
     if @second_finger != event.id { return }
     if move_knob(event, min, max) is some(moved) { on.slide(moved) }
@@ -20,6 +22,7 @@ pub view Slider(setting: Int, min: Int, max: Int, on.slide: Int, ...input) {
     max={max}
     value={setting}
     on.input={on.slide(value)}
+    on.touchstart={if stray_clicks.pointer_id is not none { event.prevent_default() }}
     on.pointermove={follow(event)}
     on.pointerup={@second_finger = none}
     on.pointercancel={@second_finger = none}

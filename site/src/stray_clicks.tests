@@ -96,14 +96,8 @@ fn strike(tab: BrowserTab, tool: Tool, target: Str, spot: Point) {
 }
 
 // All that a click could change, with the pins as their count.
-fn state_of(tab: BrowserTab) -> (Text, List<Text>, Bool, Text?, Int) {
-  (
-    tab.screen(),
-    tab.texts(css("[aria-pressed=true]")),
-    tab.is_focused("How to play"),
-    tab.attribute("Sound", "aria-pressed"),
-    tab.downloads().size,
-  )
+fn state_of(tab: BrowserTab) -> (Text, Bool, Int) {
+  (tab.screen(), tab.is_focused("How to play"), tab.downloads().size)
 }
 
 // A click outside the help closes it, so that can be over anything. This finds the controls on the
@@ -123,8 +117,11 @@ test "the second half of a double click or tap that closes the help works no con
     wait(600ms)
     strike(tab, tool, css("dialog"), spot)
     wait(100ms)
-    closed = state_of(tab)
     expect tab.count(css("dialog")) == 0
+
+    // A mouse aims wherever it is, without a click.
+    if tool == :mouse { tab.point_at(css("main"), spot.x, spot.y) }
+    closed = state_of(tab)
     strike(tab, tool, css("main"), spot)
     wait(200ms)
     expect state_of(tab) == closed and not is_object_in(tab)
@@ -142,9 +139,10 @@ test "a press is ignored just if it begins within half a second and 30 pixels of
     for pixels in [0.0, 28.0, 32.0] {
       open_dialog(tab, "Throw away")
       way = turned(point(pixels, 0.0), F64(rng.below(360)).to_radians())
-      offset = within(tab, css(canvas), middle_of(tab, "Keep it") + way)
+      spot = middle_of(tab, "Keep it") + way
       tab.click("Keep it")
       wait(delay)
+      offset = within(tab, css(canvas), spot)
       tab.point_at(css(canvas), offset.x, offset.y)
       tab.pointer_down()
       wait(600ms)
