@@ -47,6 +47,11 @@ live cursor: Point? = match @aim {
 // Where the player last aimed, which is kept when the cursor goes.
 pub live last_place = @cursor else @kept_place
 
+// Where T would tap, unless that's the top of the frame.
+live tap_place = @cursor
+
+tested claim @toy.hand?.phase != :holding or @tap_place == @toy.hand?.stroke.aim
+
 pub live scene = Scene { pins: @toy.board.pins, tilt: @toy.tilt, taps: @toy.taps, marks: marks() }
 pub live standing_count = @toy.board.standing_count()
 pub live loose_count = @toy.board.loose_count(pull_at(@toy.wanted_tilt))
@@ -224,7 +229,7 @@ pub fn tap(place: Point) {
 pub fn tap_top() { tap(point(F64(Random.below(81) - 40), -outer_corner.y)) }
 
 pub fn tap_at_marks() {
-  if @cursor is some(place) { tap(place) } else { tap_top() }
+  if @tap_place is some(place) { tap(place) } else { tap_top() }
 }
 
 task keep_time {
