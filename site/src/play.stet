@@ -20,8 +20,8 @@ const tick_ms = 1000.0 / 60.0
 pub type Holder = pointer(id: Int) | keyboard
 
 // The keys aim at a place on the board. A pointer is over a spot of the picture, and the board may
-// swing under it.
-pub type Aim = place(Point) | spot(Point)
+// swing under it. When an object is let go, the aim rests on its print, which isn't marked.
+pub type Aim = place(Point) | spot(Point) | print
 
 // A Toy's claims don't see it being replaced, so what the controls call has claims of its own. Taps
 // are left to the tests, since the prover can't follow a var past their sound.
@@ -48,7 +48,7 @@ live cursor: Point? = match @aim {
 pub live last_place = @cursor else @kept_place
 
 // Where T would tap, unless that's the top of the frame.
-live tap_place = @cursor
+live tap_place: Point? = if @holder is not none or @aim == :print { @kept_place } else { @cursor }
 
 tested claim @toy.hand?.phase != :holding or @tap_place == @toy.hand?.stroke.aim
 
@@ -191,7 +191,9 @@ fn adjust_held(way: Int) {
 pub fn let_go(by: Holder) {
   claim @toy.board.pins == old @toy.board.pins
 
-  if @holder == by { drop() }
+  if @holder != by { return }
+  drop()
+  @aim = :print
 }
 
 pub fn drop() {

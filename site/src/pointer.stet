@@ -90,10 +90,13 @@ fn follow(event: PointerEvent) {
 
 // The cursor's marks stay off a print that's just been made, until the pointer really moves on.
 fn is_on_fresh_print(spot: Point) -> Bool {
-  play.aim is none and is_over_pins(spot) and distance(place_at(spot), play.last_place) < 3.0
+  play.aim is none | some(:print) and is_over_pins(spot) and distance(place_at(spot), play.last_place) < 3.0
 }
 
-pub fn leave() { play.hover(none) }
+// A finger leaves whenever it's lifted, which is only its way of letting go.
+pub fn leave(event: PointerEvent) {
+  if not (event.touch and play.aim == :print) { play.hover(none) }
+}
 
 pub fn up(event: PointerEvent) {
   if @tilter is some(held) and held.id == event.id and not held.has_dragged {

@@ -51,7 +51,7 @@ pub view Stage() {
       on.pointermove={pointer.move(event)}
       on.pointerup={pointer.up(event)}
       on.pointercancel={pointer.cancel(event)}
-      on.pointerleave={pointer.leave()}
+      on.pointerleave={pointer.leave(event)}
       on.keydown={keys.down_on_board(event)}
       on.keyup={keys.up_on_board(event)}
       on.blur={keys.leave_board()}
