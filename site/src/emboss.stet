@@ -154,6 +154,8 @@ pub fn fitted_pose(letters: Mould, size: F64, degrees: F64) -> Pose {
   var fitted = size
   for corner in corners_of(letters) {
     place = turned(corner, degrees.to_radians())
+
+    // This is how much of its room it would need at 100%.
     share = max(2.0 * place.x.abs() / widest_print, 2.0 * place.y.abs() / tallest_print)
     if share * fitted > 1.0 { fitted = 1.0 / share }
   }

@@ -90,7 +90,8 @@ fn follow(event: PointerEvent) {
 
 // The cursor's marks stay off a print that's just been made, until the pointer really moves on.
 fn is_on_fresh_print(spot: Point) -> Bool {
-  play.aim is none | some(:print) and is_over_pins(spot) and distance(place_at(spot), play.last_place) < 3.0
+  is_unmarked = play.aim is none or play.aim == :print
+  is_unmarked and is_over_pins(spot) and distance(place_at(spot), play.last_place) < 3.0
 }
 
 // A finger leaves whenever it's lifted, which is only its way of letting go.

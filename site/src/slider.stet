@@ -16,6 +16,7 @@ pub view Slider(setting: Int, min: Int, max: Int, on.slide: Int, ...input) {
     if move_knob(event, min, max) is some(moved) { on.slide(moved) }
   }
 
+  // The browser moves the knob by a finger's touch events, whatever became of its pointer's.
   <input
     type="range"
     min={min}
