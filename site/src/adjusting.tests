@@ -1,32 +1,13 @@
 // Sizing and turning an object while it's held.
 import test_tabs { BrowserTab, css, wait }
 import ./helpers {
-  all_depths, canvas, chosen, color_near, is_object_in, object_columns, open_board, pixel_of,
-  point_at, press_at, roll, row_depths, standing,
+  Grip, all_depths, chosen, color_near, hold_at_middle, is_object_in, object_columns, open_board,
+  point_at, press_at, release, roll, row_depths, standing,
 }
 import ./holes { columns, hole_near, position }
 import ./point { distance, point }
 
 with test_tabs
-
-type Grip = mouse | space
-
-fn hold_at_middle(tab: BrowserTab, grip: Grip = :mouse) {
-  if grip == :mouse {
-    point_at(tab, 0.0, 0.0)
-    tab.pointer_down()
-  } else {
-    tab.focus(css(canvas))
-    tab.key_down("space")
-  }
-
-  wait(300ms)
-}
-
-fn release(tab: BrowserTab, grip: Grip = :mouse) {
-  if grip == :mouse { tab.pointer_up() } else { tab.key_up("space") }
-  wait(800ms)
-}
 
 fn press_times(tab: BrowserTab, key: Str, times: Int) {
   for _ in 0..times { tab.press(key) }
@@ -62,7 +43,7 @@ test "a held fingertip swells, whether the mouse or Space holds it" {
   grip = each(Grip.mouse, Grip.space)
   tab = open_board()
   tab.click("Fingertip")
-  hold_at_middle(tab, grip: grip)
+  hold_at_middle(tab, grip)
   tab.press("c")
 
   // It's 5.4 pitches across at 100%.
@@ -73,7 +54,7 @@ test "a held fingertip swells, whether the mouse or Space holds it" {
   wait(900ms)
   expect object_columns(tab).size == 11
   tab.press("c")
-  release(tab, grip: grip)
+  release(tab, grip)
   expect ring(depths_of_cast(tab, "Cast 1"), 0.0, 4.0).all(depth => depth == 0)
   expect is_swollen_fingertip(depths_of_cast(tab, "Cast 2"))
 }
@@ -90,7 +71,7 @@ test "a held fingertip that's shrunk leaves its wide print, and draws a thin lin
   wait(1s)
   expect row_depths(tab)[23..=31].all(depth => depth > 50)
   point_at(tab, 20.0, 0.0)
-  release(tab)
+  release(tab, :mouse)
   depths = all_depths(tab)
   expect ring(depths, -20.0, 0.0, far: 4.5).all(depth => depth > 50)
   expect depth_near(depths, 20.0, 0.0) > 50
@@ -103,7 +84,7 @@ test "a held rolling pin turns to lie along the middle row, and sweeps two quart
   set_time_limit(2m)
   tab = open_board()
   tab.click("Rolling pin")
-  hold_at_middle(tab)
+  hold_at_middle(tab, :mouse)
   expect object_columns(tab).size < 12
   press_times(tab, "e", 6)
   wait(1s)
@@ -112,7 +93,7 @@ test "a held rolling pin turns to lie along the middle row, and sweeps two quart
     if position(37 * columns + column).x.abs() <= 16.0 { expect depth == 100 }
   }
 
-  release(tab)
+  release(tab, :mouse)
   depths = all_depths(tab)
   expect ring(depths, 0.0, 31.0).all(depth => depth == 0)
   expect depth_near(depths, 11.0, -11.0) == 100 and depth_near(depths, 11.0, 11.0) == 0
@@ -127,7 +108,7 @@ test "a fingertip that's let go at once still carves at the size that was shown"
   point_at(tab, 0.0, 0.0, depth: 100)
   tab.pointer_down()
   press_times(tab, "d", 10)
-  release(tab)
+  release(tab, :mouse)
   tab.click("Behind")
   expect is_swollen_fingertip(all_depths(tab).map(depth => 100 - depth))
 }
@@ -157,9 +138,9 @@ test "a held cast turns about its middle" {
   tab.press("c")
   roll(tab, "Roll flat")
   tab.click("Cast 1")
-  hold_at_middle(tab)
+  hold_at_middle(tab, :mouse)
   press_times(tab, "q", 6)
-  release(tab)
+  release(tab, :mouse)
   depths = all_depths(tab)
   expect depth_near(depths, -20.0, 0.0) > 50 and depth_near(depths, 20.0, 0.0) > 50
   expect ring(depths, 0.0, 27.0).all(depth => depth == 0)
@@ -172,9 +153,9 @@ test "E turns it clockwise and Q the other way, also where Turn comes round" {
   tab = open_board()
   tab.click("Rolling pin")
   tab.type("Turn", start)
-  hold_at_middle(tab)
+  hold_at_middle(tab, :mouse)
   press_times(tab, key, 6)
-  release(tab)
+  release(tab, :mouse)
   depths = all_depths(tab)
   expect tab.value("Turn") == end and depth_near(depths, 11.0 * right, -11.0) == 100
   expect depth_near(depths, -11.0 * right, -11.0) == 0
@@ -219,17 +200,11 @@ fn slide_second_finger(tab: BrowserTab, slider: Str, from: F64, to: F64) {
   tab.finger_up(finger: 2)
 }
 
-fn touch_middle(tab: BrowserTab) {
-  middle = pixel_of(tab, point(0.0, 0.0))
-  tab.finger_down(css(canvas), middle.x, middle.y)
-  wait(300ms)
-}
-
 test "a second finger sizes the held object, but its choice of another waits for the next press" {
   set_time_limit(2m)
   tab = open_board()
   tab.click("Fingertip")
-  touch_middle(tab)
+  hold_at_middle(tab, :finger)
   tab.press("f")
   second_finger_down(tab, "Face")
   tab.finger_up(finger: 2)
@@ -242,7 +217,7 @@ test "a second finger sizes the held object, but its choice of another waits for
   wait(300ms)
 
   // The Face is 84 pitches wide at 200%, and carves the fingertip's print down.
-  touch_middle(tab)
+  hold_at_middle(tab, :finger)
   expect object_columns(tab).size > 75 and row_depths(tab).all(depth => depth < 50)
   tab.finger_up()
   expect is_swollen_fingertip(depths_of_cast(tab, "Cast 1"))
@@ -251,17 +226,17 @@ test "a second finger sizes the held object, but its choice of another waits for
 test "a second finger that slides off a compartment doesn't choose it" {
   set_time_limit(2m)
   tab = open_board()
-  touch_middle(tab)
+  hold_at_middle(tab, :finger)
   slide_second_finger(tab, "Face", 0.5, 1.6)
   expect chosen(tab) == ["Hoof"] and is_object_in(tab)
 }
 
 test "a finger on Turn turns the object that a finger or Space is holding" {
   set_time_limit(2m)
-  is_touched = each(true, false)
+  grip = each(Grip.finger, Grip.space)
   tab = open_board()
   tab.click("Rolling pin")
-  if is_touched { touch_middle(tab) } else { hold_at_middle(tab, grip: :space) }
+  hold_at_middle(tab, grip)
   slide_second_finger(tab, "Turn", 0.5, 0.27)
   wait(1s)
   expect tab.value("Turn") == "-90" and object_columns(tab).size > 54
@@ -281,8 +256,8 @@ test "letters that are sized and turned as they're dragged end as a new press of
 
   wait(900ms)
   outline = tab.attribute(css(".object"), "d")
-  release(tab)
-  hold_at_middle(tab)
+  release(tab, :mouse)
+  hold_at_middle(tab, :mouse)
   expect [tab.value("Size"), tab.value("Turn")] == ["60", "-60"]
   expect is_object_in(tab) and tab.attribute(css(".object"), "d") == outline
 }
@@ -297,7 +272,7 @@ test "the marks of an object that's held in front turn with it" {
   tab = open_board()
   tab.click("Rolling pin")
   tab.click("In front")
-  hold_at_middle(tab, grip: :space)
+  hold_at_middle(tab, :space)
   expect is_marked(tab, 0.0, -14.0) and not is_marked(tab, 14.0, 0.0)
   press_times(tab, "e", 6)
   wait(1s)
@@ -308,7 +283,7 @@ test "a key that goes on repeating at the limit doesn't hold the object back" {
   set_time_limit(2m)
   tab = open_board()
   tab.click("Fingertip")
-  hold_at_middle(tab)
+  hold_at_middle(tab, :mouse)
   press_times(tab, "d", 10)
   var outlines = List<Text?>()
   for _ in 0..10 {
@@ -326,10 +301,10 @@ test "Press letters goes on as it began, and so does a roll that takes the objec
   tab.click("Press letters")
   wait(600ms)
   greeting = all_depths(tab)
-  hold_at_middle(tab)
+  hold_at_middle(tab, :mouse)
   tab.press("shift+r")
   press_times(tab, "a", 5)
-  release(tab)
+  release(tab, :mouse)
   expect standing(tab) == 0
   tab.type("Size", "100")
   tab.click("Press letters")

@@ -46,6 +46,53 @@ pub fn press_at(tab: BrowserTab, x: F64, y: F64, depth: Depth = 0) {
   wait(600ms)
 }
 
+// What the player presses with.
+pub type Grip = mouse | space | finger
+
+// The pixel that aims at a place, from the side that's chosen.
+pub fn aim_for(tab: BrowserTab, place: Point) -> Point {
+  is_behind = tab.attribute("Behind", "aria-pressed") == "true"
+  pixel_of(tab, place, depth: if is_behind { 0 } else { 100 })
+}
+
+pub fn hover_over(tab: BrowserTab, place: Point) {
+  pixel = aim_for(tab, place)
+  tab.point_at(css(canvas), pixel.x, pixel.y)
+}
+
+// Takes hold of the chosen object at a place, which the mouse points out for Space.
+pub fn hold_at(tab: BrowserTab, grip: Grip, place: Point) {
+  if grip == :finger {
+    pixel = aim_for(tab, place)
+    return tab.finger_down(css(canvas), pixel.x, pixel.y)
+  }
+
+  hover_over(tab, place)
+  if grip == :mouse { tab.pointer_down() } else { hold_space(tab) }
+}
+
+// Holds it until it's right in. Space needs no mouse for this, since the aim starts in the middle.
+pub fn hold_at_middle(tab: BrowserTab, grip: Grip) {
+  if grip == :space { hold_space(tab) } else { hold_at(tab, grip, point(0.0, 0.0)) }
+  wait(300ms)
+}
+
+fn hold_space(tab: BrowserTab) {
+  tab.focus(css(canvas))
+  tab.key_down("space")
+}
+
+// The usual pause is long enough for the object to come out.
+pub fn release(tab: BrowserTab, grip: Grip, pause: Duration = 800ms) {
+  match grip {
+    :mouse => tab.pointer_up()
+    :space => tab.key_up("space")
+    :finger => tab.finger_up()
+  }
+
+  wait(pause)
+}
+
 // The figure that the page gives for how many pins are out.
 pub fn standing(tab: BrowserTab) -> Int {
   tab.texts(css("#standing strong"))[0].replace(",", "").to_int() else panic("it isn't a number")

@@ -1,7 +1,7 @@
 // Fingers on the three sliders.
 import random
 import test_tabs { BrowserTab, css, wait }
-import ./helpers { canvas, is_object_in, object_columns, open_board, pixel_of }
+import ./helpers { hold_at_middle, is_object_in, object_columns, open_board }
 import ./point { Point, point }
 
 with test_tabs
@@ -11,12 +11,6 @@ fn open_tall_board() -> BrowserTab {
   tab.resize(1280, 1000)
   tab.click("Rolling pin")
   tab
-}
-
-fn hold_by_finger(tab: BrowserTab) {
-  middle = pixel_of(tab, point(0.0, 0.0))
-  tab.finger_down(css(canvas), middle.x, middle.y)
-  wait(300ms)
 }
 
 // Where the knob is when the page opens. It's 16 pixels wide.
@@ -34,7 +28,7 @@ test "a second finger that trembles as it lands still slides Turn, Size and Tilt
   set_time_limit(3m)
   tremble = each(point(0.0, 1.0), point(0.0, -1.0), point(0.3, 0.5))
   tab = open_tall_board()
-  hold_by_finger(tab)
+  hold_at_middle(tab, :finger)
   upright = object_columns(tab)
   for slider in ["Turn", "Size", "Tilt"] {
     knob = knob_of(tab, slider)
@@ -91,7 +85,7 @@ test "however a second finger strays, it slides each slider as far as a lone, le
       }
 
       tab.finger_up(finger: 2)
-      hold_by_finger(tab)
+      hold_at_middle(tab, :finger)
       tab.finger_down(name, start.x, start.y, finger: 2)
       move_to(tab, name, start + point(0.0, 60.0 * rng.float() - 30.0))
       for i, x in stops {

@@ -2,7 +2,7 @@
 import random
 import test_tabs { BrowserTab, css, wait }
 import ./helpers {
-  all_depths, canvas, cast_names, chosen, is_object_in, open_board, press_at, standing,
+  Grip, all_depths, canvas, cast_names, chosen, is_object_in, open_board, press_at, standing,
 }
 import ./point { Point, point, turned }
 
@@ -86,10 +86,10 @@ test "a click that's a second after Keep it, or 100 pixels from it, presses the 
   expect standing(tab) > count + 400
 }
 
-type Tool = mouse | finger
+fn strike(tab: BrowserTab, grip: Grip, target: Str, spot: Point) {
+  require grip != :space
 
-fn strike(tab: BrowserTab, tool: Tool, target: Str, spot: Point) {
-  if tool == :mouse { return click_at(tab, target, spot) }
+  if grip == :mouse { return click_at(tab, target, spot) }
   offset = within(tab, target, spot)
   tab.finger_down(target, offset.x, offset.y)
   tab.finger_up()
@@ -104,7 +104,7 @@ fn state_of(tab: BrowserTab) -> (Text, Bool, Int) {
 // page, so it also tries any that are added.
 test "the second half of a double click or tap that closes the help works no control" {
   set_time_limit(6m)
-  tool = each(Tool.mouse, Tool.finger)
+  grip = each(Grip.mouse, Grip.finger)
   tab = open_with_cast()
   tab.resize(1280, 1000)
   wait(3s)
@@ -115,14 +115,14 @@ test "the second half of a double click or tap that closes the help works no con
     spot = point(box.x + 0.2 * box.width, box.y + 0.5 * box.height)
     tab.press_in("How to play", "enter")
     wait(600ms)
-    strike(tab, tool, css("dialog"), spot)
+    strike(tab, grip, css("dialog"), spot)
     wait(100ms)
     expect tab.count(css("dialog")) == 0
 
     // A mouse aims wherever it is, without a click.
-    if tool == :mouse { tab.point_at(css("main"), spot.x, spot.y) }
+    if grip == :mouse { tab.point_at(css("main"), spot.x, spot.y) }
     closed = state_of(tab)
-    strike(tab, tool, css("main"), spot)
+    strike(tab, grip, css("main"), spot)
     wait(200ms)
     expect state_of(tab) == closed and not is_object_in(tab)
   }

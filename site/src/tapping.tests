@@ -1,13 +1,13 @@
 // Where T taps, while an object is held and after it's let go.
 import random
 import test_tabs { BrowserTab, css, wait }
-import ./helpers { canvas, depths_now, is_object_in, open_board, pixel_of, roll }
+import ./helpers {
+  Grip, aim_for, canvas, depths_now, hold_at, hover_over, is_object_in, open_board, release, roll,
+}
 import ./holes { hole_count, position }
 import ./point { Point, distance, point }
 
 with test_tabs
-
-type Grip = mouse | space | finger
 
 const corner = point(-40.0, 28.0)
 
@@ -17,39 +17,6 @@ fn open_slab(side: Str) -> BrowserTab {
   tab.click("Fingertip")
   tab.click(side)
   tab
-}
-
-// The pixel that aims at a place, from the side that's chosen.
-fn aim_for(tab: BrowserTab, place: Point) -> Point {
-  pixel_of(
-    tab,
-    place,
-    depth: if tab.attribute("Behind", "aria-pressed") == "true" { 0 } else { 100 },
-  )
-}
-
-fn hover_over(tab: BrowserTab, place: Point) {
-  pixel = aim_for(tab, place)
-  tab.point_at(css(canvas), pixel.x, pixel.y)
-}
-
-fn hold_at(tab: BrowserTab, grip: Grip, place: Point) {
-  if grip == :finger {
-    pixel = aim_for(tab, place)
-    return tab.finger_down(css(canvas), pixel.x, pixel.y)
-  }
-
-  hover_over(tab, place)
-  tab.focus(css(canvas))
-  if grip == :mouse { tab.pointer_down() } else { tab.key_down("space") }
-}
-
-fn release(tab: BrowserTab, grip: Grip) {
-  match grip {
-    :mouse => tab.pointer_up()
-    :space => tab.key_up("space")
-    :finger => tab.finger_up()
-  }
 }
 
 // Presses T after a second, and gives the places of the pins that slip in a fifth of a second.
@@ -76,7 +43,7 @@ test "T taps where the object is held, from either side, and still does once it'
   tab = open_slab(side)
   hold_at(tab, grip, corner)
   expect is_around(shaken_by_t(tab), corner)
-  release(tab, grip)
+  release(tab, grip, pause: 0s)
   expect is_around(shaken_by_t(tab), corner)
 }
 
@@ -122,7 +89,7 @@ test "T follows a dragged object, and stays where it was let go until the player
     hold_at(tab, grip, start)
     end = drag_across(tab, grip, start)
     expect is_around(shaken_by_t(tab), end)
-    release(tab, grip)
+    release(tab, grip, pause: 0s)
     match sequel {
       :settings => for key in ["d", "a", "e", "s", "u"] { tab.press(key) }
       :tremble => hover_over(tab, end + point(1.0, 0.0))
