@@ -1,8 +1,8 @@
 // Sizing and turning an object while it's held.
 import test_tabs { BrowserTab, css, wait }
 import ./helpers {
-  Grip, all_depths, chosen, color_near, hold_at_middle, is_object_in, object_columns, open_board,
-  point_at, press_at, release, roll, row_depths, standing,
+  Grip, all_depths, chosen, depths_now, hold_at_middle, is_object_in, looks_amber, object_columns,
+  open_board, point_at, press_at, release, roll, row_depths, standing,
 }
 import ./holes { columns, hole_near, position }
 import ./point { distance, point }
@@ -29,22 +29,13 @@ fn is_swollen_fingertip(depths: [Int]) -> Bool {
     and ring(depths, 0.0, 7.0).all(depth => depth == 0)
 }
 
-// The cutaway stays on a held object's row, so a cast records the other rows while it's held.
-fn depths_of_cast(tab: BrowserTab, name: Str) -> List<Int> {
-  tab.click(name)
-  tab.click("Put back")
-  wait(4s)
-  tab.click("Behind")
-  all_depths(tab)
-}
-
 test "a held fingertip swells, whether the mouse or Space holds it" {
   set_time_limit(4m)
   grip = each(Grip.mouse, Grip.space)
   tab = open_board()
   tab.click("Fingertip")
   hold_at_middle(tab, grip)
-  tab.press("c")
+  expect ring(depths_now(tab), 0.0, 4.0).all(depth => depth == 0)
 
   // It's 5.4 pitches across at 100%.
   expect object_columns(tab).size == 5
@@ -52,11 +43,7 @@ test "a held fingertip swells, whether the mouse or Space holds it" {
   wait(100ms)
   expect object_columns(tab).size > 5
   wait(900ms)
-  expect object_columns(tab).size == 11
-  tab.press("c")
-  release(tab, grip)
-  expect ring(depths_of_cast(tab, "Cast 1"), 0.0, 4.0).all(depth => depth == 0)
-  expect is_swollen_fingertip(depths_of_cast(tab, "Cast 2"))
+  expect object_columns(tab).size == 11 and is_swollen_fingertip(depths_now(tab))
 }
 
 test "a held fingertip that's shrunk leaves its wide print, and draws a thin line" {
@@ -212,15 +199,12 @@ test "a second finger sizes the held object, but its choice of another waits for
   slide_second_finger(tab, "Size", 0.33, 1.0)
   wait(1s)
   expect tab.value("Size") == "200" and object_columns(tab).size == 11
-  tab.press("c")
-  tab.finger_up()
-  wait(300ms)
+  expect is_swollen_fingertip(depths_now(tab))
+  release(tab, :finger, pause: 300ms)
 
   // The Face is 84 pitches wide at 200%, and carves the fingertip's print down.
   hold_at_middle(tab, :finger)
   expect object_columns(tab).size > 75 and row_depths(tab).all(depth => depth < 50)
-  tab.finger_up()
-  expect is_swollen_fingertip(depths_of_cast(tab, "Cast 1"))
 }
 
 test "a second finger that slides off a compartment doesn't choose it" {
@@ -262,21 +246,16 @@ test "letters that are sized and turned as they're dragged end as a new press of
   expect is_object_in(tab) and tab.attribute(css(".object"), "d") == outline
 }
 
-fn is_marked(tab: BrowserTab, x: F64, y: F64) -> Bool {
-  color = color_near(tab, x, y, 0)
-  color.r > color.b + 30
-}
-
 test "the marks of an object that's held in front turn with it" {
   set_time_limit(2m)
   tab = open_board()
   tab.click("Rolling pin")
   tab.click("In front")
   hold_at_middle(tab, :space)
-  expect is_marked(tab, 0.0, -14.0) and not is_marked(tab, 14.0, 0.0)
+  expect looks_amber(tab, 0.0, -14.0) and not looks_amber(tab, 14.0, 0.0)
   press_times(tab, "e", 6)
   wait(1s)
-  expect is_marked(tab, 14.0, 0.0) and not is_marked(tab, 0.0, -14.0)
+  expect looks_amber(tab, 14.0, 0.0) and not looks_amber(tab, 0.0, -14.0)
 }
 
 test "a key that goes on repeating at the limit doesn't hold the object back" {

@@ -1,7 +1,8 @@
 import test_tabs { BrowserTab, css, open_blank_tab, wait }
 import ./board { Depth }
 import ./helpers {
-  all_depths, canvas, looks_raised, open_board, open_page, pixel_of, point_at, press_at, standing,
+  all_depths, canvas, looks_raised, open_board, open_page, pixel_of, point_at, press_at, roll,
+  standing,
 }
 import ./holes { position }
 import ./point { Point, point }
@@ -29,8 +30,7 @@ test "the hoofprints are there from the start for someone who asks for less moti
 test "a horse can be sent over the front of a board that's been rolled out" {
   set_time_limit(2m)
   tab = open_board()
-  tab.click("Roll all out")
-  wait(1s)
+  roll(tab, "Roll all out")
   expect tab.texts(css("#standing")) == ["7,200 of 7,200 pins out"]
   tab.click("In front")
   tab.click("Send a horse")
@@ -137,8 +137,7 @@ test "a thin line that's dragged quickly down leaves one unbroken wake" {
 test "a thin line that's turned, and dragged quickly across the front, carves one unbroken wake" {
   set_time_limit(2m)
   tab = open_board()
-  tab.click("Roll all out")
-  wait(1s)
+  roll(tab, "Roll all out")
   tab.click("In front")
   tab.type("Turn", "90")
   drag_underscores(tab, point(-28.0, 0.0), point(28.0, 0.0), 100)

@@ -1,5 +1,6 @@
 import random
 import ./board { travel }
+import ./helpers { Degrees, Percent }
 import ./mould { Pose }
 import ./point { point, turned }
 
@@ -54,8 +55,6 @@ test "a cast of the whole board, or of one pin in a corner, does too" {
 }
 
 type Offset = Int where -300 <= it <= 300
-type Percent = Int where 50 <= it <= 200
-type Degrees = Int where -180 <= it <= 180
 
 // It slopes both ways, so a flip would show, and it's 60 high at the most.
 fn slope(place: Point) -> F64 { 30.0 + (place.x + 20.0) + 1.5 * (place.y - 10.0) }

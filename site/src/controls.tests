@@ -1,6 +1,6 @@
 // No button or key may move a pin, except by pressing, tilting or tapping the board.
 import test_tabs { BrowserTab, css, wait }
-import ./helpers { all_depths, canvas, open_board, press_at, standing }
+import ./helpers { all_depths, canvas, open_board, press_at, roll, standing }
 import ./holes { position }
 
 with test_tabs
@@ -15,8 +15,7 @@ const movers: List<Text> = [
 // A slab that has half fallen, and is still tilted. No new or earlier board looks like it.
 fn open_ruin() -> BrowserTab {
   tab = open_board()
-  tab.click("Roll all out")
-  wait(1s)
+  roll(tab, "Roll all out")
   tab.type("Tilt", "-35")
   wait(3s)
   tab

@@ -1,4 +1,5 @@
 import ./hand { Stroke }
+import ./helpers { Degrees, Percent }
 import ./holes { position }
 import ./mould { Pose }
 import ./point { Point, point, turned }
@@ -167,8 +168,6 @@ test "letters are shrunk only if their ink wouldn't fit, and just until it does"
 }
 
 type CellCount = Int where 1 <= it <= 120
-type Percent = Int where 50 <= it <= 200
-type Degrees = Int where -180 <= it <= 180
 
 // The ink is a block anywhere in the mould, since a line of text may have none.
 test "fitted ink of any shape is all on the pins, and stops short of the rim" (

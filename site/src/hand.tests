@@ -1,3 +1,4 @@
+import ./helpers { Percent }
 import ./point { point }
 
 // These are in hundredths of a pitch, and cover the frame and the rolling pin's run.
@@ -59,7 +60,6 @@ test "a dragged object rides up by its lift and no more, and sinks again when it
   expect least == travel - lift and hand.sunk == travel
 }
 
-type Percent = Int where 50 <= it <= 200
 type Way = Int where -1000 <= it <= 1000
 
 // The turn that's asked for has come round past 180°, as the page's does.

@@ -1,5 +1,5 @@
 import test_tabs { css, role, wait }
-import ./helpers { open_board, open_page }
+import ./helpers { open_board, open_page, roll }
 
 with test_tabs
 
@@ -9,8 +9,7 @@ test "the hint says why a press would do nothing" {
   expect tab.has_text(css("#hint"), "Press or drag on the pins.")
   tab.click("In front")
   expect tab.has_text(css("#hint"), "No pins are out to be pushed back.")
-  tab.click("Roll all out")
-  wait(1s)
+  roll(tab, "Roll all out")
   expect tab.has_text(css("#hint"), "Press or drag on the pins.")
   tab.click("Behind")
   expect tab.has_text(css("#hint"), "Every pin is right out.")

@@ -1,4 +1,4 @@
-// Steps and questions that the page's tests share. Places are in pitches from the board's middle.
+// Types, steps and questions that the tests share. Places are in pitches from the board's middle.
 import json { Json }
 import test_tabs { BrowserTab, TestColor, css, open_blank_tab, wait }
 import ./board { Depth }
@@ -9,6 +9,10 @@ import ./forces { Tilt }
 import ./holes { columns, hole_count, position, rows }
 import ./point { Point, point }
 import ./shelf { Place, Placed }
+
+// Any Size and any Turn that the page can show.
+pub type Percent = Int where 50 <= it <= 200
+pub type Degrees = Int where -180 <= it <= 180
 
 pub const canvas = "#board"
 
@@ -23,8 +27,7 @@ pub fn open_page() -> BrowserTab {
 // Opens the page, and rolls away the hoofprints that it starts with.
 pub fn open_board() -> BrowserTab {
   tab = open_page()
-  tab.click("Roll flat")
-  wait(1s)
+  roll(tab, "Roll flat")
   tab
 }
 
@@ -162,6 +165,13 @@ pub fn looks_raised(tab: BrowserTab, x: F64, y: F64, tilt: Tilt = 0) -> Bool {
   color_near(tab, x, y, 90, tilt: tilt).g > 98
 }
 
+// Whether the flat pins there have the color of the aiming marks, or of brass.
+pub fn looks_amber(tab: BrowserTab, x: F64, y: F64) -> Bool {
+  color = color_near(tab, x, y, 0)
+  color.r > color.b + 30
+}
+
+// Clicks one of the two buttons that roll the board, and waits until the roll is over.
 pub fn roll(tab: BrowserTab, button: Str) {
   tab.click(button)
   wait(1s)

@@ -1,6 +1,7 @@
 import test_tabs { BrowserTab, css, wait }
 import ./helpers {
-  all_depths, canvas, looks_raised, open_board, open_page, point_at, press_at, row_depths, standing,
+  all_depths, canvas, looks_raised, open_board, open_page, point_at, press_at, roll, row_depths,
+  standing,
 }
 import ./holes { Hole, columns, position }
 
@@ -113,8 +114,7 @@ test "letters that are typed in the box aren't shortcuts" {
 test "T taps at the marks, as a right click there would" {
   set_time_limit(2m)
   tab = open_board()
-  tab.click("Roll all out")
-  wait(1s)
+  roll(tab, "Roll all out")
   tab.focus(css(canvas))
   key = each("left", "right")
   for _ in 0..20 { tab.press(key) }

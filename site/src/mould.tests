@@ -1,3 +1,4 @@
+import ./helpers { Percent }
 import ./holes { hole_near }
 
 // It's 40 pitches square, and rises from nothing at its left edge to full height at its right.
@@ -32,7 +33,6 @@ test "a mould can be moved, resized and turned clockwise" {
 }
 
 type Offset = Int where -60 <= it <= 60
-type Percent = Int where 50 <= it <= 200
 type Degrees = Int where -360 <= it <= 360
 
 // The mould isn't square, as letters' aren't, and it slopes both ways, so a flip would show.

@@ -1,5 +1,5 @@
 import test_tabs { becomes_true, css, wait }
-import ./helpers { all_depths, is_object_in, open_board, press_at, standing }
+import ./helpers { all_depths, is_object_in, open_board, press_at, roll, standing }
 
 with test_tabs
 
@@ -31,8 +31,7 @@ test "the time that a tab spends hidden isn't made up when it comes back" {
 test "a horse from behind sends no pin back, during its walk or after it" {
   set_time_limit(2m)
   tab = open_board()
-  tab.click("Roll all out")
-  wait(1s)
+  roll(tab, "Roll all out")
   always(
     () => tab.has_text(css("#hint"), "Every pin is right out."),
     () => {

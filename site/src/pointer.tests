@@ -2,7 +2,7 @@ import test_tabs { BrowserTab, css, wait }
 import ./camera { Camera }
 import ./frame
 import ./helpers {
-  canvas, is_object_in, object_columns, open_board, pixel_of, point_at, press_at, row_depths,
+  canvas, is_object_in, object_columns, open_board, pixel_of, point_at, press_at, roll, row_depths,
   standing,
 }
 import ./keys
@@ -27,8 +27,7 @@ test "a dragged hoof leaves a wake that's half as high as its prints" {
 test "a press from the front lands on the head that's under the pointer" {
   set_time_limit(2m)
   tab = open_board()
-  tab.click("Roll all out")
-  wait(1s)
+  roll(tab, "Roll all out")
   tab.click("In front")
   tab.click("Fingertip")
 
@@ -62,8 +61,7 @@ test "a tap spreads from where the pointer is, and the next one there shakes oth
   tab = open_board()
   var rows = List<List<Int>>()
   for _ in 0..2 {
-    tab.click("Roll all out")
-    wait(1s)
+    roll(tab, "Roll all out")
     point_at(tab, -40.0, 0.0)
     tab.right_click(css(canvas))
     wait(200ms)
@@ -107,8 +105,7 @@ test "a click on the frame taps, even when the object would come from in front" 
 test "a click on pins that stand out over the frame isn't a tap" {
   set_time_limit(2m)
   tab = open_board()
-  tab.click("Roll all out")
-  wait(1s)
+  roll(tab, "Roll all out")
   press_at(tab, 47.0, 0.0, depth: 100)
   expect row_depths(tab).all(depth => depth == 100)
 }
@@ -145,8 +142,7 @@ test "a drag along the frame isn't a tap" {
 test "a press on the frame is a tap if it only trembles, and not if it's dragged in any direction" {
   set_time_limit(2m)
   tab = open_board()
-  tab.click("Roll all out")
-  wait(1s)
+  roll(tab, "Roll all out")
   rail = pixel_of(tab, point(-51.5, 0.0))
   for (pixels, is_tap) in [(8.0, false), (3.0, true)] {
     for eighth in 0..8 {

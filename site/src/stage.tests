@@ -1,14 +1,10 @@
 import test_tabs { BoundingBox, BrowserTab, TestColor, becomes_true, css, wait }
 import ./helpers {
-  canvas, color_near, disk, looks_raised, open_board, point_at, press_at, standing, store_cast,
+  canvas, color_near, disk, looks_amber, looks_raised, open_board, point_at, press_at, standing,
+  store_cast,
 }
 
 with test_tabs
-
-fn looks_amber(tab: BrowserTab, x: F64, y: F64) -> Bool {
-  color = color_near(tab, x, y, 0)
-  color.r > color.b + 30
-}
 
 test "hovering marks where the print would go without moving a pin, until the pointer leaves" {
   set_time_limit(2m)

@@ -1,4 +1,5 @@
 import ./board { Depth, Side, travel }
+import ./helpers { Degrees, Percent }
 import ./holes { hole_near, position }
 import ./mould { Mould, Pose }
 import ./point { distance, point, turned }
@@ -136,7 +137,6 @@ test "tilting and tapping together clear the whole board" {
 
 type Offset = Int where -55 <= it <= 55
 type Ticks = Int where 0 <= it <= 12
-type Percent = Int where 50 <= it <= 200
 
 type Move =
   | grab(Side, Offset)
@@ -197,7 +197,6 @@ test "a stroke moves the pins along its way and none further off, even if the ne
   }
 }
 
-type Degrees = Int where -180 <= it <= 180
 type CellsPerPitch = Int where 1 <= it <= 50
 
 test "a hairline pushes every pin that it crosses, however thin, fast or turned, and no far one" (
