@@ -1,32 +1,21 @@
 // Sizing and turning an object while it's held.
 import test_tabs { BrowserTab, css, wait }
 import ./helpers {
-  Grip, all_depths, chosen, depths_now, hold_at_middle, is_object_in, looks_amber, object_columns,
-  open_board, point_at, press_at, release, roll, row_depths, standing,
+  Grip, all_depths, chosen, depth_near, depths_now, extent_of, hold_at, hold_at_middle,
+  is_object_in, knob_of, looks_amber, object_columns, open_board, open_tall_board, point_at,
+  press_at, press_times, release, ring, roll, row_depths, slide_right, standing,
 }
-import ./holes { columns, hole_near, position }
-import ./point { distance, point }
+import ./holes { columns, position }
+import ./point { point }
 
 with test_tabs
 
-fn press_times(tab: BrowserTab, key: Str, times: Int) {
-  for _ in 0..times { tab.press(key) }
-}
-
-// The depths of the pins that are from `near` to `far` pitches from a place in the middle row.
-fn ring(depths: [Int], x: F64, near: F64, far: F64 = 200.0) -> List<Int> {
-  holes = List.filled_by(depths.size, hole => hole)
-  holes
-    .filter(hole => near <= distance(position(hole), point(x, 0.0)) <= far)
-    .map(hole => depths[hole])
-}
-
-fn depth_near(depths: [Int], x: F64, y: F64) -> Int { depths[hole_near(point(x, y))] }
+const middle = point(0.0, 0.0)
 
 // Whether the board has a fingertip's print at 200% in the middle, and nothing else.
 fn is_swollen_fingertip(depths: [Int]) -> Bool {
-  ring(depths, 0.0, 0.0, far: 4.5).all(depth => depth > 50)
-    and ring(depths, 0.0, 7.0).all(depth => depth == 0)
+  ring(depths, middle, 0.0, far: 4.5).all(depth => depth > 50)
+    and ring(depths, middle, 7.0).all(depth => depth == 0)
 }
 
 test "a held fingertip swells, whether the mouse or Space holds it" {
@@ -35,7 +24,7 @@ test "a held fingertip swells, whether the mouse or Space holds it" {
   tab = open_board()
   tab.click("Fingertip")
   hold_at_middle(tab, grip)
-  expect ring(depths_now(tab), 0.0, 4.0).all(depth => depth == 0)
+  expect ring(depths_now(tab), middle, 4.0).all(depth => depth == 0)
 
   // It's 5.4 pitches across at 100%.
   expect object_columns(tab).size == 5
@@ -60,7 +49,7 @@ test "a held fingertip that's shrunk leaves its wide print, and draws a thin lin
   point_at(tab, 20.0, 0.0)
   release(tab, :mouse)
   depths = all_depths(tab)
-  expect ring(depths, -20.0, 0.0, far: 4.5).all(depth => depth > 50)
+  expect ring(depths, point(-20.0, 0.0), 0.0, far: 4.5).all(depth => depth > 50)
   expect depth_near(depths, 20.0, 0.0) > 50
   for hole, depth in depths {
     if position(hole).x > 0.0 and position(hole).y.abs() > 3.0 { expect depth == 0 }
@@ -82,7 +71,7 @@ test "a held rolling pin turns to lie along the middle row, and sweeps two quart
 
   release(tab, :mouse)
   depths = all_depths(tab)
-  expect ring(depths, 0.0, 31.0).all(depth => depth == 0)
+  expect ring(depths, middle, 31.0).all(depth => depth == 0)
   expect depth_near(depths, 11.0, -11.0) == 100 and depth_near(depths, 11.0, 11.0) == 0
 }
 
@@ -112,9 +101,9 @@ test "a change after letting go is for the next press" {
   expect is_object_in(tab)
   wait(700ms)
   first = all_depths(tab)
-  expect depth_near(first, 0.0, 0.0) == 100 and ring(first, 0.0, 4.0).all(depth => depth == 0)
+  expect depth_near(first, 0.0, 0.0) == 100 and ring(first, middle, 4.0).all(depth => depth == 0)
   press_at(tab, 30.0, 0.0)
-  expect ring(all_depths(tab), 30.0, 0.0, far: 4.5).all(depth => depth > 50)
+  expect ring(all_depths(tab), point(30.0, 0.0), 0.0, far: 4.5).all(depth => depth > 50)
 }
 
 test "a held cast turns about its middle" {
@@ -130,7 +119,7 @@ test "a held cast turns about its middle" {
   release(tab, :mouse)
   depths = all_depths(tab)
   expect depth_near(depths, -20.0, 0.0) > 50 and depth_near(depths, 20.0, 0.0) > 50
-  expect ring(depths, 0.0, 27.0).all(depth => depth == 0)
+  expect ring(depths, middle, 27.0).all(depth => depth == 0)
   expect depth_near(depths, -14.0, -14.0) > 50 and depth_near(depths, 14.0, -14.0) == 0
 }
 
@@ -205,6 +194,39 @@ test "a second finger sizes the held object, but its choice of another waits for
   // The Face is 84 pitches wide at 200%, and carves the fingertip's print down.
   hold_at_middle(tab, :finger)
   expect object_columns(tab).size > 75 and row_depths(tab).all(depth => depth < 50)
+}
+
+test "a second finger chooses a cast, and the object that's held stays as it is" {
+  set_time_limit(2m)
+  tab = open_tall_board("Hoof")
+  press_at(tab, -25.0, 0.0)
+  tab.press("c")
+  tab.click("Fingertip")
+  hold_at(tab, :finger, point(25.0, 0.0))
+  wait(300ms)
+  (count, held) = (standing(tab), object_columns(tab))
+  second_finger_down(tab, "Cast 1")
+  tab.finger_up(finger: 2)
+  wait(1s)
+  expect chosen(tab) == ["Cast 1"] and standing(tab) == count
+  expect is_object_in(tab) and object_columns(tab) == held
+}
+
+test "a finger chooses another thing and slides Size while the mouse holds the object" {
+  set_time_limit(2m)
+  tab = open_tall_board("Fingertip")
+  hold_at_middle(tab, :mouse)
+  tab.tap("Face")
+  slide_right(tab, "Size", knob_of(tab, "Size"))
+  wait(1s)
+  expect chosen(tab) == ["Face"] and tab.texts(css("output[for=size]")) == ["160%"]
+  expect is_object_in(tab)
+  release(tab, :mouse)
+  depths = depths_now(tab)
+  extent = extent_of(depths)
+  expect 6.0 <= extent.x <= 9.0 and 6.0 <= extent.y <= 9.0
+  expect ring(depths, middle, 0.0, far: 3.0).all(depth => depth > 50)
+  expect ring(depths, middle, 4.5).all(depth => depth <= 50)
 }
 
 test "a second finger that slides off a compartment doesn't choose it" {

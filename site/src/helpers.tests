@@ -6,8 +6,8 @@ import ./camera { Camera, head_height, picture_width }
 import ./cast { Cast }
 import ./cast_store { key_of, text_of }
 import ./forces { Tilt }
-import ./holes { columns, hole_count, position, rows }
-import ./point { Point, point }
+import ./holes { Hole, columns, hole_count, hole_near, position, rows }
+import ./point { Point, distance, point, turned }
 import ./shelf { Place, Placed }
 
 // Any Size and any Turn that the page can show.
@@ -28,6 +28,14 @@ pub fn open_page() -> BrowserTab {
 pub fn open_board() -> BrowserTab {
   tab = open_page()
   roll(tab, "Roll flat")
+  tab
+}
+
+// The same, with this thing chosen, in a window that has room for every control.
+pub fn open_tall_board(thing: Str) -> BrowserTab {
+  tab = open_board()
+  tab.resize(1280, 1000)
+  tab.click(thing)
   tab
 }
 
@@ -96,6 +104,24 @@ pub fn release(tab: BrowserTab, grip: Grip, pause: Duration = 800ms) {
   wait(pause)
 }
 
+pub fn press_times(tab: BrowserTab, key: Str, times: Int) {
+  for _ in 0..times { tab.press(key) }
+}
+
+// Where a slider's knob is when the page opens. It's 16 pixels wide.
+pub fn knob_of(tab: BrowserTab, slider: Str) -> Point {
+  box = tab.bounding_box(slider)
+  part = if slider == "Size" { 1.0 / 3.0 } else { 0.5 }
+  point(8.0 + (box.width - 16.0) * part, box.height / 2.0)
+}
+
+// Puts a finger on a pixel of the target, slides it 60 to the right, 3 at a time, and lifts it.
+pub fn slide_right(tab: BrowserTab, target: Str, from: Point) {
+  tab.finger_down(target, from.x, from.y)
+  for across in 3..=60 by 3 { tab.finger_move(target, from.x + F64(across), from.y) }
+  tab.finger_up()
+}
+
 // The figure that the page gives for how many pins are out.
 pub fn standing(tab: BrowserTab) -> Int {
   tab.texts(css("#standing strong"))[0].replace(",", "").to_int() else panic("it isn't a number")
@@ -134,6 +160,27 @@ pub fn depths_now(tab: BrowserTab) -> List<Int> {
   text = tab.stored(:unsent, key) else panic("it's stored")
   tab.store(:unsent, key, none)
   (json.try_decode<Record>(text) else panic("it has depths")).depths
+}
+
+pub fn depth_near(depths: [Int], x: F64, y: F64) -> Int { depths[hole_near(point(x, y))] }
+
+// The depths of the pins that are from `near` to `far` pitches from a place.
+pub fn ring(depths: [Int], place: Point, near: F64, far: F64 = 200.0) -> List<Int> {
+  holes = List.filled_by(depths.size, hole => hole)
+  holes.filter(hole => near <= distance(position(hole), place) <= far).map(hole => depths[hole])
+}
+
+// The holes whose pins are deeper than 50.
+pub fn print_in(depths: [Int]) -> List<Hole> {
+  List.filled_by(hole_count, hole => Hole(hole)).filter(hole => depths[hole] > 50)
+}
+
+// How wide and high a print is, along the sides of a rectangle that's turned this far.
+pub fn extent_of(depths: [Int], turn: Int = 0) -> Point {
+  places = print_in(depths).map(hole => turned(position(hole), -F64(turn).to_radians()))
+  var low = places[0], high = places[0]
+  for place in places { (low, high) = (low.min(place), high.max(place)) }
+  high - low
 }
 
 pub fn is_object_in(tab: BrowserTab) -> Bool { tab.attribute(css(".object"), "d") != "" }

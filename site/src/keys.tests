@@ -1,9 +1,11 @@
 import test_tabs { BrowserTab, css, wait }
 import ./helpers {
-  all_depths, canvas, looks_raised, open_board, open_page, point_at, press_at, roll, row_depths,
-  standing,
+  Grip, all_depths, canvas, depth_near, depths_now, hold_at_middle, is_object_in, looks_raised,
+  open_board, open_page, open_tall_board, point_at, press_at, press_times, release, ring, roll,
+  row_depths, standing,
 }
 import ./holes { Hole, columns, position }
+import ./point { point }
 
 with test_tabs
 
@@ -21,6 +23,47 @@ test "the arrow keys aim, and drag the object while Space is held" {
   wait(1s)
   expect looks_raised(tab, 0.0, -10.0) and looks_raised(tab, 12.0, -10.0)
   expect not looks_raised(tab, 12.0, 0.0) and not looks_raised(tab, 34.0, -10.0)
+}
+
+test "the arrow keys aim on from a click, and Enter holds the object in while it's down" {
+  set_time_limit(2m)
+  tab = open_tall_board("Fingertip")
+  press_at(tab, -20.0, 10.0)
+  press_times(tab, "right", 10)
+  expect not is_object_in(tab)
+  tab.key_down("enter")
+  wait(1s)
+  expect is_object_in(tab)
+  press_times(tab, "up", 10)
+  wait(1s)
+  expect is_object_in(tab)
+  tab.key_up("enter")
+  wait(600ms)
+  depths = depths_now(tab)
+  expect not is_object_in(tab) and depth_near(depths, -10.0, 10.0) == 0
+  for (x, y) in [(-20.0, 10.0), (0.0, 10.0), (0.0, 0.0), (0.0, -10.0)] {
+    expect depth_near(depths, x, y) == 100
+  }
+}
+
+test "the mouse can't take or move the object that Space holds, nor the keys the mouse's" {
+  set_time_limit(2m)
+  grip = each(Grip.space, Grip.mouse)
+  tab = open_tall_board("Fingertip")
+  hold_at_middle(tab, grip)
+  if grip == :space {
+    press_at(tab, 30.0, 0.0)
+  } else {
+    press_times(tab, "right", 10)
+    tab.press("space")
+    wait(600ms)
+  }
+
+  expect is_object_in(tab)
+  release(tab, grip)
+  depths = depths_now(tab)
+  expect not is_object_in(tab) and depth_near(depths, 0.0, 0.0) == 100
+  expect ring(depths, point(0.0, 0.0), 5.0).all(depth => depth == 0)
 }
 
 test "the left and down arrows aim too, but not with Ctrl held" {

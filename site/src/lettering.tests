@@ -1,11 +1,11 @@
 import random
 import test_tabs { BrowserTab, css, wait }
 import ./helpers {
-  all_depths, canvas, depths_now, looks_raised, open_board, point_at, press_at, roll, row_depths,
-  standing,
+  all_depths, canvas, depths_now, extent_of, looks_raised, open_board, open_tall_board, point_at,
+  press_at, print_in, roll, row_depths, standing,
 }
-import ./holes { Hole, columns, hole_count, neighbors, position, row_spacing, rows }
-import ./point { Point, point, turned }
+import ./holes { Hole, columns, neighbors, position, row_spacing, rows }
+import ./point { Point, point }
 
 with test_tabs
 
@@ -102,19 +102,6 @@ test "lines that are shrunk a long way still have a row of pins between them" {
   expect bands_of(open_board(), "Happy WWWWWWWWWWWl").size == 2
 }
 
-// The holes whose pins are deeper than 50.
-fn print_in(depths: [Int]) -> List<Hole> {
-  List.filled_by(hole_count, hole => Hole(hole)).filter(hole => depths[hole] > 50)
-}
-
-// How wide and high a print is, along the sides of a rectangle that's turned this far.
-fn extent_of(depths: [Int], turn: Int = 0) -> Point {
-  places = print_in(depths).map(hole => turned(position(hole), -F64(turn).to_radians()))
-  var low = places[0], high = places[0]
-  for place in places { (low, high) = (low.min(place), high.max(place)) }
-  high - low
-}
-
 fn reaches_rim(depths: [Int]) -> Bool {
   print_in(depths).any(hole => {
     hole / columns == 0 or hole / columns == rows - 1 or (hole + 1) % columns <= 1
@@ -170,6 +157,18 @@ test "Press letters shrinks a word that's turned until it's whole" {
   slanting = pressed_at(tab, 200, 45)
   expect letter_count(slanting) == 5 and not reaches_rim(slanting)
   expect extent_of(slanting).y >= 52.0 and extent_of(slanting, turn: 45).y < 16.0
+}
+
+test "Press letters fits the text from in front just as it does from behind" {
+  set_time_limit(2m)
+  tab = open_tall_board("Fingertip")
+  tab.type("Letters to press", "Congratulations Tom")
+  raised = pressed_at(tab, 200, -30)
+  roll(tab, "Roll all out")
+  tab.click("In front")
+  tab.click("Press letters")
+  wait(600ms)
+  expect depths_now(tab) == raised.map(depth => 100 - depth)
 }
 
 test "Press letters leaves text that fits just as Space presses it in the middle" {

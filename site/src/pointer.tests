@@ -2,8 +2,8 @@ import test_tabs { BrowserTab, css, wait }
 import ./camera { Camera }
 import ./frame
 import ./helpers {
-  canvas, is_object_in, object_columns, open_board, pixel_of, point_at, press_at, roll, row_depths,
-  standing,
+  canvas, depth_near, depths_now, hold_at, is_object_in, object_columns, open_board,
+  open_tall_board, pixel_of, point_at, press_at, release, ring, roll, row_depths, standing,
 }
 import ./keys
 import ./point { point, turned }
@@ -85,6 +85,24 @@ test "an object is let go when the window loses the focus" {
   tab.show()
   wait(400ms)
   expect not is_object_in(tab)
+}
+
+test "a mouse whose object was taken by a roll presses nothing until its next click" {
+  set_time_limit(2m)
+  tab = open_tall_board("Fingertip")
+  hold_at(tab, :mouse, point(-30.0, 20.0))
+  wait(300ms)
+  tab.press("shift+r")
+  wait(1s)
+  point_at(tab, 30.0, 20.0)
+  wait(300ms)
+  expect not is_object_in(tab)
+  release(tab, :mouse)
+  expect not is_object_in(tab) and standing(tab) == 0
+  press_at(tab, 30.0, 20.0)
+  depths = depths_now(tab)
+  expect depth_near(depths, 30.0, 20.0) == 100
+  expect ring(depths, point(30.0, 20.0), 5.0).all(depth => depth == 0)
 }
 
 test "a click on the frame taps, even when the object would come from in front" {

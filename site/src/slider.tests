@@ -1,24 +1,12 @@
 // Fingers on the three sliders.
 import random
 import test_tabs { BrowserTab, css, wait }
-import ./helpers { hold_at_middle, is_object_in, object_columns, open_board }
+import ./helpers {
+  hold_at_middle, is_object_in, knob_of, object_columns, open_board, open_tall_board,
+}
 import ./point { Point, point }
 
 with test_tabs
-
-fn open_tall_board() -> BrowserTab {
-  tab = open_board()
-  tab.resize(1280, 1000)
-  tab.click("Rolling pin")
-  tab
-}
-
-// Where the knob is when the page opens. It's 16 pixels wide.
-fn knob_of(tab: BrowserTab, slider: Str) -> Point {
-  box = tab.bounding_box(slider)
-  part = if slider == "Size" { 1.0 / 3.0 } else { 0.5 }
-  point(8.0 + (box.width - 16.0) * part, box.height / 2.0)
-}
 
 fn move_to(tab: BrowserTab, slider: Str, spot: Point) {
   tab.finger_move(slider, spot.x, spot.y, finger: 2)
@@ -27,7 +15,7 @@ fn move_to(tab: BrowserTab, slider: Str, spot: Point) {
 test "a second finger that trembles as it lands still slides Turn, Size and Tilt" {
   set_time_limit(3m)
   tremble = each(point(0.0, 1.0), point(0.0, -1.0), point(0.3, 0.5))
-  tab = open_tall_board()
+  tab = open_tall_board("Rolling pin")
   hold_at_middle(tab, :finger)
   upright = object_columns(tab)
   for slider in ["Turn", "Size", "Tilt"] {
@@ -67,7 +55,7 @@ test "a lone finger that swipes up from a slider scrolls the page" {
 // It finds the sliders on the page, so it also tries any that are added.
 test "however a second finger strays, it slides each slider as far as a lone, level one does" {
   set_time_limit(4m)
-  tab = open_tall_board()
+  tab = open_tall_board("Rolling pin")
   var rng = random.new(3)
   for name in tab.texts(css("label[for]")) {
     box = tab.bounding_box(name)

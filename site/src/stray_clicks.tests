@@ -2,7 +2,8 @@
 import random
 import test_tabs { BrowserTab, css, wait }
 import ./helpers {
-  Grip, all_depths, canvas, cast_names, chosen, is_object_in, open_board, press_at, standing,
+  Grip, all_depths, canvas, cast_names, chosen, depth_near, depths_now, is_object_in, knob_of,
+  open_board, open_tall_board, pixel_of, press_at, slide_right, standing,
 }
 import ./point { Point, point, turned }
 
@@ -179,4 +180,32 @@ test "a click works at once if a key closed the help, even just after a click in
   click_at(tab, css(canvas), spot)
   wait(100ms)
   expect is_object_in(tab)
+}
+
+// Closes the help by a tap over a pixel of the target, and then slides a finger from there.
+fn slide_after_help(tab: BrowserTab, target: Str, from: Point, delay: Duration) {
+  box = tab.bounding_box(target)
+  open_dialog(tab, "How to play")
+  strike(tab, :finger, css("dialog"), point(box.x, box.y) + from)
+  wait(delay)
+  expect tab.count(css("dialog")) == 0
+  slide_right(tab, target, from)
+  wait(1s)
+}
+
+test "a stray finger slides no knob and leaves no wake, but one that lands a second later does" {
+  set_time_limit(3m)
+  tab = open_tall_board("Fingertip")
+  (knob, on_pins) = (knob_of(tab, "Turn"), pixel_of(tab, point(-40.0, 0.0)))
+  slide_after_help(tab, "Turn", knob, 150ms)
+  slide_after_help(tab, css(canvas), on_pins, 150ms)
+  expect tab.value("Turn") == "0" and standing(tab) == 0
+  slide_after_help(tab, "Turn", knob, 1s)
+  slide_after_help(tab, css(canvas), on_pins, 1s)
+  expect tab.value("Turn") == "150"
+
+  // The fingertip is still going in as it sets off, so its wake starts shallow.
+  depths = depths_now(tab)
+  for x in -40..=-33 { expect depth_near(depths, F64(x), 0.0) > 0 }
+  expect depth_near(depths, -33.0, 0.0) == 100
 }
