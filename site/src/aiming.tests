@@ -21,12 +21,12 @@ fn target_drawn(pins: [Pin], tilt: Tilt, place: Point, height: F64) -> Target? {
 
 // A place along a side of the rectangle that has this corner.
 fn along(rail: Rail, corner: Point, share: Share) -> Point {
-  way = F64(share) / 500.0 - 1.0
+  part = F64(share) / 500.0 - 1.0
   corner.times(match rail {
-    :top => point(way, -1.0)
-    :right => point(1.0, way)
-    :bottom => point(way, 1.0)
-    :left => point(-1.0, way)
+    :top => point(part, -1.0)
+    :right => point(1.0, part)
+    :bottom => point(part, 1.0)
+    :left => point(-1.0, part)
   })
 }
 

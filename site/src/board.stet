@@ -150,10 +150,10 @@ pub fn Board.press(edit self, take solid: Solid) {
 
   // Rubbing never makes a spike: a pin that's dragged goes less far than a neighbor is pushed.
   claim every pin in old @pins {
-    way = (@pins[pin.hole].depth - pin.depth).abs()
-    if way > 0 and not is_inside(pin, solid) {
+    moved = (@pins[pin.hole].depth - pin.depth).abs()
+    if moved > 0 and not is_inside(pin, solid) {
       any other in neighbors(pin.hole) {
-        way < (surface(solid, other) - (old @pins)[other].depth).abs()
+        moved < (surface(solid, other) - (old @pins)[other].depth).abs()
           and is_inside((old @pins)[other], solid)
       }
     }

@@ -137,9 +137,9 @@ test "on an uneven board, each pin is dragged and slips as far as its forces say
     for pin in pressed {
       stuck = around(pin.hole).count(other => pull.abs() + jolts[other] <= pressed[other].friction)
       spare = pull.abs() + jolts[pin.hole] - pin.friction - 15 * stuck
-      way = if spare > 0 { 1 + spare / 110 } else { 0 }
+      slipped = if spare > 0 { 1 + spare / 110 } else { 0 }
       is_away = (pull > 0) == (side == :back)
-      wanted = out_from(side, pin) + if is_away { way } else { -way }
+      wanted = out_from(side, pin) + if is_away { slipped } else { -slipped }
       expect out_from(side, board.pins[pin.hole]) == wanted.clamp(reach[pin.hole], 100)
     }
   }

@@ -22,9 +22,9 @@ pub var side = Side.back
 pub var size: Percent = 100
 pub var turn: Turn = 0
 pub var text: Text = first_text
-pub var letters = cast_letters(first_text)
+pub var letters = mould_of_text(first_text)
 
-// Casting a mould takes a while, so each is cast just once.
+// Making a mould takes a while, so each is made just once.
 live moulds = Thing.all.map(it => Frozen.of(it.mould()))
 
 pub live cast: Cast? = if @item is :cast(chosen) { chosen } else { none }
@@ -32,11 +32,11 @@ live cast_mould = @cast.map(it => Frozen.of(it.mould()))
 
 pub fn mould_of(wanted: Thing) -> Frozen<Mould> { @moulds[Int(wanted)] }
 
-fn cast_letters(typed: Str) -> Frozen<Mould>? { Frozen.of(try lettering.mould_of(typed)) }
+fn mould_of_text(typed: Str) -> Frozen<Mould>? { Frozen.of(try lettering.mould_of(typed)) }
 
 pub fn type_letters(typed: Str) {
   @text = typed
-  @letters = cast_letters(typed)
+  @letters = mould_of_text(typed)
   @item = :letters
 }
 

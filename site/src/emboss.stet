@@ -202,10 +202,10 @@ fn distances_inside(inked: [Bool], width: Size, height: Size) -> List<F64> {
   for back in [-1, 1] {
     for step in 0..inked.size {
       cell = if back < 0 { step } else { inked.size - 1 - step }
-      for (across, down, way) in [(back, 0, 1.0), (-1, back, 1.4), (0, back, 1.0), (1, back, 1.4)] {
+      for (across, down, gap) in [(back, 0, 1.0), (-1, back, 1.4), (0, back, 1.0), (1, back, 1.4)] {
         (x, y) = (cell % width + across, cell / width + down)
         other = if 0 <= x < width and 0 <= y < height { distances[y * width + x] } else { 0.0 }
-        distances[cell] = min(distances[cell], other + way)
+        distances[cell] = min(distances[cell], other + gap)
       }
     }
   }

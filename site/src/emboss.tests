@@ -237,10 +237,10 @@ test "any unbroken line of ink pushes every pin that passes between its ends" (
 
   // A cell is 0.8 pitches wide.
   (left_end, right_end) = (point(-6.0, 0.0), point(6.0, 0.8 * F64(rows[15] - 15)))
-  way = point(F64(slant), 40.0)
-  for hole, depth in wake_of(mould, -way, way) {
+  motion = point(F64(slant), 40.0)
+  for hole, depth in wake_of(mould, -motion, motion) {
     place = position(hole)
-    is_between = way.cross(place - left_end) * way.cross(place - right_end) < 0.0
+    is_between = motion.cross(place - left_end) * motion.cross(place - right_end) < 0.0
     if is_between and place.y.abs() < 27.0 { expect depth >= 30 }
   }
 }

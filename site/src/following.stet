@@ -1,8 +1,8 @@
 // The proof that a held object comes to the size and turn that were last asked for. The page runs
 // none of this.
 import ./board { travel }
+import ./event { Event }
 import ./hand { Hand }
-import ./putting_back { Event }
 import ./toy { Toy }
 
 // `is_last_print` says that the object starts to come out in the next tick.
@@ -15,7 +15,7 @@ spec fn is_same_object(hand: Hand, start: Toy) -> Bool {
 
 // The hand after the last change that's made while it holds its object, and then these events. It
 // goes no further than the object's last print.
-pub fn outcome_of(start: Toy, size: F64, degrees: F64, way: Int, events: [Event]) -> Outcome {
+pub fn outcome_of(start: Toy, size: F64, degrees: F64, turn_by: Int, events: [Event]) -> Outcome {
   require start.hand?.phase == :holding
   claim is_same_object(result.hand, start)
   claim if result.is_last_print or events.count(event => event is :tick) >= 10 {
@@ -26,7 +26,7 @@ pub fn outcome_of(start: Toy, size: F64, degrees: F64, way: Int, events: [Event]
   claim result.hand.phase == :holding or events.any(event => event is :let_go)
 
   var toy = copy start
-  toy.adjust(size, degrees, way)
+  toy.adjust(size, degrees, turn_by)
   for done, event in events {
     invariant toy.hand is some(held)
       and is_same_object(held, start)
@@ -44,8 +44,8 @@ pub fn outcome_of(start: Toy, size: F64, degrees: F64, way: Int, events: [Event]
       :let_go => toy.let_go()
 
       // While it's held, a later change would be the last one.
-      :adjust(other_size, other_degrees, other_way) => if hand.phase != :holding {
-        toy.adjust(other_size, other_degrees, other_way)
+      :adjust(other_size, other_degrees, other_turn_by) => if hand.phase != :holding {
+        toy.adjust(other_size, other_degrees, other_turn_by)
       }
     }
 

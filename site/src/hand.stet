@@ -131,10 +131,10 @@ pub fn Hand.next_steps(self) -> List<Hand> {
 
   from = @stroke.pose
   (to, adjustment) = @next_pose()
-  way = distance(from.place, to.place)
+  pitches = distance(from.place, to.place)
   turn = @degrees_left() - (adjustment?.degrees_left else 0)
-  (phase, sunk) = @next_push(way)
-  var count = way.ceil().to_int_clamped(low: 0, high: 100)
+  (phase, sunk) = @next_push(pitches)
+  var count = pitches.ceil().to_int_clamped(low: 0, high: 100)
   if @adjustment is not none {
     count = max(count, adjusting_steps(to.size - from.size, turn))
   }
@@ -183,8 +183,9 @@ fn Hand.next_pose(self) -> (Pose, Adjustment?) {
 // The hand goes half of the way to its aim, which smooths a pointer that moves in jerks.
 fn Hand.next_place(self) -> Point {
   place = @stroke.pose.place
-  way = distance(place, @stroke.aim)
-  if way < 0.1 { @stroke.aim } else { place.mix(@stroke.aim, min(0.5, @stroke.top_speed / way)) }
+  pitches = distance(place, @stroke.aim)
+  if pitches < 0.1 { return @stroke.aim }
+  place.mix(@stroke.aim, min(0.5, @stroke.top_speed / pitches))
 }
 
 fn Hand.next_push(self, speed: F64) -> (Phase, Depth) {

@@ -60,17 +60,17 @@ test "a dragged object rides up by its lift and no more, and sinks again when it
   expect least == travel - lift and hand.sunk == travel
 }
 
-type Way = Int where -1000 <= it <= 1000
+type TurnBy = Int where -1000 <= it <= 1000
 
 // The turn that's asked for has come round past 180°, as the page's does.
 test "an object is sized and turned in small steps, the way that was asked, and isn't lifted" (
   percent: Percent,
-  way: Way,
+  turn_by: TurnBy,
   phase: Phase,
 ) {
   if phase == :withdrawing { return }
-  (size, degrees) = (F64(percent) / 100.0, F64((way + 180).floor_mod(360) - 180))
-  adjustment = Adjustment { size, degrees, degrees_left: i32(way), ticks_left: adjusting_ticks }
+  (size, degrees) = (F64(percent) / 100.0, F64((turn_by + 180).floor_mod(360) - 180))
+  adjustment = Adjustment { size, degrees, degrees_left: i32(turn_by), ticks_left: adjusting_ticks }
   place = point(3.0, 4.0)
   var hand = Hand { stroke: stroke_between(place, place, 50), phase, sunk: travel, adjustment }
   var turned_so_far = 0.0
@@ -82,14 +82,14 @@ test "an object is sized and turned in small steps, the way that was asked, and 
       expect (size - pose.size).abs() <= (size - was.size).abs()
       circles = (pose.degrees - was.degrees) / 360.0
       turn = (circles - circles.round()) * 360.0
-      expect turn.abs() <= 3.000001 and turn * F64(way) >= -0.000001
+      expect turn.abs() <= 3.000001 and turn * F64(turn_by) >= -0.000001
       turned_so_far += turn
       hand = step
     }
 
-    expect (turned_so_far != 0.0, hand.stroke.pose.size != 1.0) == (way != 0, percent != 100)
+    expect (turned_so_far != 0.0, hand.stroke.pose.size != 1.0) == (turn_by != 0, percent != 100)
   }
 
-  expect turned_so_far.is_near(F64(way), 0.000001)
+  expect turned_so_far.is_near(F64(turn_by), 0.000001)
   expect hand.stroke.pose == Pose { place, size, degrees } and hand.adjustment is none
 }

@@ -82,7 +82,7 @@ pub fn leave_board() {
   play.hover(none)
 }
 
-fn nudge(way: Point) {
-  if play.holder is none { play.hover(:place(kept_in_frame(play.last_place + way))) }
-  play.drag(:keyboard, way)
+fn nudge(motion: Point) {
+  if play.holder is none { play.hover(:place(kept_in_frame(play.last_place + motion))) }
+  play.drag(:keyboard, motion)
 }

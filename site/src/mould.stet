@@ -19,16 +19,17 @@ pub data Mould {
 // Where a mould is held. Its size is a multiple of the natural one, and it's turned clockwise.
 pub data Pose { place: Point = point(0.0, 0.0), size: F64 = 1.0, degrees: F64 = 0.0 }
 
-const cast_width = 100
+// How many cells wide and high a sampled mould is.
+const sample_width = 100
 
 // Samples a shape that's defined from -1 to 1, both across and down.
-pub fn Mould.cast(span: F64, shape: fn(Point) -> F64) -> Mould {
-  heights = List.filled_by(cast_width * cast_width, i => {
-    cell = point(F64(i % cast_width) + 0.5, F64(i / cast_width) + 0.5)
-    shape(cell * (2.0 / F64(cast_width)) - point(1.0, 1.0)).clamp(0.0, 1.0)
+pub fn Mould.sampled(span: F64, shape: fn(Point) -> F64) -> Mould {
+  heights = List.filled_by(sample_width * sample_width, i => {
+    cell = point(F64(i % sample_width) + 0.5, F64(i / sample_width) + 0.5)
+    shape(cell * (2.0 / F64(sample_width)) - point(1.0, 1.0)).clamp(0.0, 1.0)
   })
 
-  Mould { width: cast_width, height: cast_width, heights, span }
+  Mould { width: sample_width, height: sample_width, heights, span }
 }
 
 // There's nothing beyond the edges of the grid.
@@ -50,7 +51,7 @@ fn Mould.height_at(self, x: F64, y: F64) -> F64 {
 pub fn Mould.squared(self) -> Mould {
   cells_per_pitch = F64(@width) / @span
   span = 6.0 + max(@span, F64(@height) / @cell_aspect / cells_per_pitch)
-  Mould.cast(span, place => {
+  Mould.sampled(span, place => {
     spot = @middle() + @to_cells(place * (span / 2.0), point(cells_per_pitch, 0.0))
     @height_at(spot.x, spot.y)
   })
@@ -104,13 +105,16 @@ pub fn Mould.reach(self, pose: Pose, sunk: Depth, sliding_from: Pose? = none) ->
   for hole in 0..hole_count {
     arm = position(hole) - pose.place
     offset = @to_cells(arm, across)
-    way = shift + @to_cells(arm, twist)
-    if offset.x.abs() > edge.x + way.x.abs() or offset.y.abs() > edge.y + way.y.abs() { continue }
+    motion = shift + @to_cells(arm, twist)
+    if offset.x.abs() > edge.x + motion.x.abs() or offset.y.abs() > edge.y + motion.y.abs() {
+      continue
+    }
+
     spot = middle + offset
     height = if sliding_from is none {
       @height_at(spot.x, spot.y)
     } else {
-      @peak_between(spot + way, spot)
+      @peak_between(spot + motion, spot)
     }
 
     reaches[hole] = (height * F64(@rise) - F64(held_back)).round().to_int_clamped(0, sunk)
@@ -124,6 +128,6 @@ fn Mould.across(self, pose: Pose) -> Point {
   turned(point(F64(@width) / (@span * pose.size), 0.0), pose.degrees.to_radians())
 }
 
-fn Mould.to_cells(self, way: Point, across: Point) -> Point {
-  point(across.dot(way), across.cross(way) * @cell_aspect)
+fn Mould.to_cells(self, offset: Point, across: Point) -> Point {
+  point(across.dot(offset), across.cross(offset) * @cell_aspect)
 }

@@ -2,7 +2,7 @@ import ./helpers { Percent }
 import ./holes { hole_near }
 
 // It's 40 pitches square, and rises from nothing at its left edge to full height at its right.
-fn ramp() -> Mould { Mould.cast(40.0, place => (place.x + 1.0) / 2.0) }
+fn ramp() -> Mould { Mould.sampled(40.0, place => (place.x + 1.0) / 2.0) }
 
 const origin = position(hole_near(point(0.0, 0.0)))
 

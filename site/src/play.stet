@@ -147,11 +147,11 @@ pub fn grab(by: Holder, place: Point) {
 }
 
 // Drags the object this far, if this is who has it.
-pub fn drag(by: Holder, way: Point) {
+pub fn drag(by: Holder, motion: Point) {
   claim @toy.board.pins == old @toy.board.pins
 
   if @holder != by { return }
-  @kept_place = kept_in_frame(@kept_place + way)
+  @kept_place = kept_in_frame(@kept_place + motion)
   @toy.drag(@kept_place)
 }
 
@@ -178,14 +178,14 @@ pub fn turn_to(degrees: Int) {
     @toy.hand?.degrees_left() == held.degrees_left() + degrees - old choice.turn
   }
 
-  way = degrees - choice.turn
+  turn_by = degrees - choice.turn
   choice.turn_to(degrees)
-  adjust_held(way)
+  adjust_held(turn_by)
 }
 
-fn adjust_held(way: Int) {
+fn adjust_held(turn_by: Int) {
   pose = choice.pose_at(@kept_place)
-  @toy.adjust(pose.size, pose.degrees, way)
+  @toy.adjust(pose.size, pose.degrees, turn_by)
 }
 
 pub fn let_go(by: Holder) {

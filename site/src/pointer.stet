@@ -78,11 +78,11 @@ fn follow(event: PointerEvent) {
   }
 
   if @tilter is some(held) and held.id == event.id {
-    way = offset_of(event) - held.from
-    if held.has_dragged or way.length() > tap_slack {
+    motion = offset_of(event) - held.from
+    if held.has_dragged or motion.length() > tap_slack {
       @tilter = Tilter { ..held, has_dragged: true }
       play.lean(
-        held.from_tilt + (way.y / event.height * degrees_per_height).to_int_clamped(-180, 180)
+        held.from_tilt + (motion.y / event.height * degrees_per_height).to_int_clamped(-180, 180)
       )
     }
   }

@@ -1,10 +1,10 @@
 // The proof that Put back is exact. The page runs none of this.
 import ./board { Depth, Side, travel }
 import ./cast { Cast }
-import ./forces { Tilt, jolts, pull_at }
+import ./event { Event }
+import ./forces { jolts, pull_at }
 import ./hand { Stroke }
 import ./holes { Hole }
-import ./point { Point }
 import ./routines
 import ./toy { Toy }
 
@@ -31,9 +31,6 @@ pub spec fn is_on_course(toy: Toy, hole: Hole, depth: Depth) -> Bool {
     and if is_done { now == depth } else { now <= depth }
 }
 
-// All that can happen to the toy without cutting Put back short.
-pub type Event = tick | lean(Tilt) | tap(Point, u32) | drag(Point) | adjust(F64, F64, Int) | let_go
-
 // The depth at which Put back leaves a pin. It's none if the pin's friction is overcome in any
 // tick, or the events end before Put back does.
 pub fn depth_after(take start: Toy, cast: Cast, events: [Event], hole: Hole) -> Depth? {
@@ -53,7 +50,7 @@ pub fn depth_after(take start: Toy, cast: Cast, events: [Event], hole: Hole) -> 
       :lean(tilt) => toy.lean(tilt)
       :tap(place, seed) => toy.tap(place, seed)
       :drag(aim) => toy.drag(aim)
-      :adjust(size, degrees, way) => toy.adjust(size, degrees, way)
+      :adjust(size, degrees, turn_by) => toy.adjust(size, degrees, turn_by)
       :let_go => toy.let_go()
     }
   }

@@ -75,14 +75,14 @@ test "a double click on the help's Close leaves no pin out" {
 
 test "a click that's a second after Keep it, or 100 pixels from it, presses the cast" {
   set_time_limit(2m)
-  (delay, way) = each((1s, point(0.0, 0.0)), (150ms, point(0.0, 100.0)))
+  (delay, miss) = each((1s, point(0.0, 0.0)), (150ms, point(0.0, 100.0)))
   tab = open_with_cast()
   count = standing(tab)
   open_dialog(tab, "Throw away")
   spot = middle_of(tab, "Keep it")
   tab.click("Keep it")
   wait(delay)
-  click_at(tab, css(canvas), spot + way)
+  click_at(tab, css(canvas), spot + miss)
   wait(600ms)
   expect standing(tab) > count + 400
 }
@@ -139,8 +139,8 @@ test "a press is ignored just if it begins within half a second and 30 pixels of
   for delay in [0ms, 450ms, 550ms] {
     for pixels in [0.0, 28.0, 32.0] {
       open_dialog(tab, "Throw away")
-      way = turned(point(pixels, 0.0), F64(rng.below(360)).to_radians())
-      spot = middle_of(tab, "Keep it") + way
+      miss = turned(point(pixels, 0.0), F64(rng.below(360)).to_radians())
+      spot = middle_of(tab, "Keep it") + miss
       tab.click("Keep it")
       wait(delay)
       offset = within(tab, css(canvas), spot)

@@ -21,7 +21,7 @@ pub table Thing | label: Str    | span: F64 | lift: Depth {
 }
 
 pub fn Thing.mould(self) -> Mould {
-  Mould.cast(@span, place => match self {
+  Mould.sampled(@span, place => match self {
     :hoof => feet.hoof(place)
     :horseshoe => feet.horseshoe(place)
     :deer => feet.deer_hoof(place)

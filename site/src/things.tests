@@ -4,11 +4,11 @@ import ./point { point }
 
 test "every thing is nearly as high as the pins can slide, and isn't cut off by its mould" {
   for thing in Thing.all {
-    cast = thing.mould()
-    expect cast.heights.any(height => height > 0.9)
-    for i in 0..cast.width {
-      (last_x, last_y) = (cast.width - 1, cast.height - 1)
-      expect [cast.cell(i, 0), cast.cell(i, last_y), cast.cell(0, i), cast.cell(last_x, i)]
+    mould = thing.mould()
+    expect mould.heights.any(height => height > 0.9)
+    for i in 0..mould.width {
+      (last_x, last_y) = (mould.width - 1, mould.height - 1)
+      expect [mould.cell(i, 0), mould.cell(i, last_y), mould.cell(0, i), mould.cell(last_x, i)]
         == [0.0; 4]
     }
   }

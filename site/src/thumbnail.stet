@@ -1,4 +1,4 @@
-// A small picture of a mould, as if it were cast in plaster.
+// A small picture of a mould, as if it were made of plaster.
 import vectors { vec3 }
 import ./metal { push_pixel }
 import ./mould { Mould }

@@ -113,20 +113,20 @@ pub fn Toy.drag(edit self, aim: Point) {
   }
 }
 
-// Has the object that's being held come to this size and turn. `way` is how far clockwise that turn
-// is from the one that was last asked for.
-pub fn Toy.adjust(edit self, size: F64, degrees: F64, way: Int) {
+// Has the object that's being held come to this size and turn. `turn_by` is how many degrees
+// clockwise that turn is from the one that was last asked for.
+pub fn Toy.adjust(edit self, size: F64, degrees: F64, turn_by: Int) {
   claim if old @hand is some(held) and held.phase == :holding {
     @hand is some(now)
       and identical(now, Hand { ..held, adjustment: now.adjustment })
       and identical(now.goal(), (size, degrees))
-      and now.degrees_left() == held.degrees_left() + way
+      and now.degrees_left() == held.degrees_left() + turn_by
   } else {
     identical(self, old self)
   }
 
   if @hand is some(held) and held.phase == :holding {
-    degrees_left = i32(held.degrees_left() + way)
+    degrees_left = i32(held.degrees_left() + turn_by)
     adjustment = Adjustment { size, degrees, degrees_left, ticks_left: adjusting_ticks }
     @move_to(Hand { ..held, adjustment })
   }

@@ -6,7 +6,7 @@ import ./point { distance, point, turned }
 
 // A flat disk, which is 12 pitches across.
 fn puck(place: Point, side: Side = :back) -> Stroke {
-  mould = Mould.cast(15.0, at => if at.length() < 0.8 { 1.0 } else { 0.0 })
+  mould = Mould.sampled(15.0, at => if at.length() < 0.8 { 1.0 } else { 0.0 })
   Stroke { shape: :mould(Frozen.of(mould)), side, pose: Pose { place }, aim: place }
 }
 
@@ -240,10 +240,10 @@ fn spoke(fineness: CellsPerPitch, side: Side) -> Stroke {
   Stroke { shape: :mould(mould), side, pose: Pose {}, aim: point(0.0, 0.0), lift: 50 }
 }
 
-type Way = Int where -400 <= it <= 400
+type TurnBy = Int where -400 <= it <= 400
 
 test "a hairline that's turned pushes every pin that it sweeps, and none the other way round" (
-  way: Way,
+  turn_by: TurnBy,
   fineness: CellsPerPitch,
   side: Side,
   ticks: Ticks,
@@ -251,7 +251,7 @@ test "a hairline that's turned pushes every pin that it sweeps, and none the oth
   var toy = if side == :back { Toy(7) } else { full_board() }
   toy.grab(spoke(fineness, side))
   run(edit toy, 10)
-  toy.adjust(1.0, F64((way + 180).floor_mod(360) - 180), way)
+  toy.adjust(1.0, F64((turn_by + 180).floor_mod(360) - 180), turn_by)
   run(edit toy, ticks)
   toy.perform([])
   for pin in toy.board.pins {
@@ -259,11 +259,11 @@ test "a hairline that's turned pushes every pin that it sweeps, and none the oth
     place = position(pin.hole)
 
     // How far round the pin is from where the line began, in the direction of the turn.
-    angle = place.y.atan2(place.x).to_degrees() * if way < 0 { -1.0 } else { 1.0 }
+    angle = place.y.atan2(place.x).to_degrees() * if turn_by < 0 { -1.0 } else { 1.0 }
     round = if angle < 0.0 { angle + 360.0 } else { angle }
-    if 5.6 < place.length() < 29.4 and round < F64(way.abs()) { expect pushed == travel }
+    if 5.6 < place.length() < 29.4 and round < F64(turn_by.abs()) { expect pushed == travel }
     if place.length() > 31.6 or place.length() < 3.4 { expect pushed == 0 }
-    if place.length() > 12.0 and F64(way.abs()) + 10.0 < round < 350.0 { expect pushed == 0 }
+    if place.length() > 12.0 and F64(turn_by.abs()) + 10.0 < round < 350.0 { expect pushed == 0 }
   }
 }
 
