@@ -51,17 +51,18 @@ pub fn turn_to(degrees: Int) {
   @turn = if -180 <= degrees <= 180 { degrees } else { (degrees + 180).floor_mod(360) - 180 }
 }
 
-pub fn pose_at(place: Point) -> Pose {
-  Pose { place, size: F64(@size) / 100.0, degrees: F64(@turn) }
-}
+// The Size and Turn that are shown, at the board's middle.
+pub fn shown_pose() -> Pose { Pose { size: F64(@size) / 100.0, degrees: F64(@turn) } }
 
-// A press of what's chosen at this place. It's none if that's the letters, and there aren't any.
-pub fn stroke_at(place: Point) -> Stroke? {
+pub fn stroke_at(place: Point) -> Stroke? { stroke_in(Pose { ..shown_pose(), place }) }
+
+// A press of what's chosen. It's none if that's the letters, and there aren't any.
+pub fn stroke_in(pose: Pose) -> Stroke? {
   (mould, lift) = match @item {
     :thing(thing) => (mould_of(thing), thing.lift)
     :letters => (try @letters, Depth(50))
     :cast(_) => (try @cast_mould, Depth(50))
   }
 
-  Stroke { shape: :mould(mould), side: @side, pose: pose_at(place), aim: place, lift }
+  Stroke { shape: :mould(mould), side: @side, pose, aim: pose.place, lift }
 }

@@ -1,7 +1,9 @@
-// Inks typed text with the browser's fonts, so that any script can be pressed.
+// Turns typed text into a mould. It's inked with the browser's fonts, so any script can be pressed.
 import browser
-import ./emboss { Ink, emboss, font_size, lines_of, stack }
+import ./emboss { emboss }
+import ./line_breaks { lines_of }
 import ./mould { Mould }
+import ./stacking { Ink, font_size, stack }
 
 // It's none if the text has nothing in it that shows.
 pub fn mould_of(text: Str) -> Mould? {

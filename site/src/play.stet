@@ -3,10 +3,10 @@ import ./aiming { Target }
 import ./board { Depth, Side, travel }
 import ./camera { Camera }
 import ./choice { mould_of }
-import ./emboss { fitted_pose }
+import ./fitting { fitted_pose }
 import ./forces { max_tilt, pull_at }
 import ./frame { kept_in_frame, outer_corner }
-import ./hand { Shape, Stroke }
+import ./hand { Shape }
 import ./holes { Hole }
 import ./point { Point, point }
 import ./routines
@@ -184,8 +184,8 @@ pub fn turn_to(degrees: Int) {
 }
 
 fn adjust_held(turn_by: Int) {
-  pose = choice.pose_at(@kept_place)
-  @toy.adjust(pose.size, pose.degrees, turn_by)
+  shown = choice.shown_pose()
+  @toy.adjust(shown.size, shown.degrees, turn_by)
 }
 
 pub fn let_go(by: Holder) {
@@ -211,9 +211,8 @@ pub fn press_letters() {
 
   choice.choose(:letters)
   letters = choice.letters else return
-  stroke = choice.stroke_at(point(0.0, 0.0)) else return
-  pose = fitted_pose(letters, stroke.pose.size, stroke.pose.degrees)
-  @toy.perform([Stroke { ..stroke, pose }])
+  shown = choice.shown_pose()
+  @toy.perform([choice.stroke_in(fitted_pose(letters, shown.size, shown.degrees)) else return])
 }
 
 pub fn lean(degrees: Int) {
