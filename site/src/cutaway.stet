@@ -4,7 +4,7 @@ import ./play
 import ./section { section_of }
 
 pub view Cutaway() {
-  live hole = hole_near(play.toy.hand?.stroke.pose.place else play.last_place)
+  live hole = hole_near(play.toy.hand?.stroke.pose.place else play.places.press)
   live section = section_of(play.toy.board, @hole)
 
   <figure class="cutaway">

@@ -2,8 +2,7 @@
 import ./mould { Mould, Pose }
 import ./point { Point, point, turned }
 
-// The most room that Press letters gives text once it's sized and turned, which is clear of the
-// rim.
+// The most room that the text has once it's sized and turned, which is clear of the rim.
 const widest_print = 92.0
 const tallest_print = 62.0
 

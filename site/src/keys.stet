@@ -2,7 +2,6 @@
 import widgets/shortcuts { Command }
 import ./casting
 import ./choice
-import ./frame { kept_in_frame }
 import ./play
 import ./point { Point, point }
 
@@ -66,7 +65,7 @@ pub fn down_on_board(event: KeyEvent) {
     "ArrowRight" => nudge(point(step, 0.0))
     "ArrowUp" => nudge(point(0.0, -step))
     "ArrowDown" => nudge(point(0.0, step))
-    " " | "Enter" => if not event.repeat { play.grab(:keyboard, play.last_place) }
+    " " | "Enter" => if not event.repeat { play.grab(:keyboard, play.places.press) }
     else => return
   }
 
@@ -79,10 +78,9 @@ pub fn up_on_board(event: KeyEvent) {
 
 pub fn leave_board() {
   play.let_go(:keyboard)
-  play.hover(none)
+  play.aim_away()
 }
 
 fn nudge(motion: Point) {
-  if play.holder is none { play.hover(:place(kept_in_frame(play.last_place + motion))) }
-  play.drag(:keyboard, motion)
+  if play.holder is none { play.aim_by_keys(motion) } else { play.drag(:keyboard, motion) }
 }

@@ -8,7 +8,7 @@ import ./forces { max_tilt, pull_at }
 import ./frame { kept_in_frame, outer_corner }
 import ./hand { Shape }
 import ./holes { Hole }
-import ./point { Point, point }
+import ./point { Point, distance, point }
 import ./routines
 import ./picture { Scene }
 import ./putting_back { is_on_course }
@@ -17,16 +17,42 @@ import ./toy { Toy }
 
 const tick_ms = 1000.0 / 60.0
 
+// A pointer has moved on from the last aim once it's this many pitches away.
+const aim_slack = 3.0
+
 pub type Holder = pointer(id: Int) | keyboard
 
-// The keys aim at a place on the board. A pointer is over a spot of the picture, and the board may
-// swing under it. When an object is let go, the aim rests on its print, which isn't marked.
-pub type Aim = place(Point) | spot(Point) | print
+// Where the player is aiming. A place is on the board, and a spot is in the picture.
+type Aim =
+  | by_keys(Point)
+  // The board may swing under a pointer, and take the pins from under it.
+  | by_pointer(spot: Point, last: Point)
+  | held(by: Holder, place: Point)
+  // The object has been let go here, and the player hasn't moved on.
+  | on_print(Point)
+  // The pointer or the focus has left the board, or neither has come yet.
+  | away(last: Point)
+
+// What an aim comes to: where the marks show the next print, where Space presses, and where T taps.
+// With no place to tap, T taps the top of the frame.
+pub data Places { marks: Point?, press: Point, tap: Point? }
 
 // A Toy's claims don't see it being replaced, so what the controls call has claims of its own. Taps
 // are left to the tests, since the prover can't follow a var past their sound.
 pub var toy = opening_toy()
-pub var holder: Holder? = none
+var aim = Aim.away(point(0.0, 0.0))
+
+pub live places = match @aim {
+  :by_keys(place) => marked(place)
+  :by_pointer(spot, _) if is_over_pins(spot) => marked(place_at(spot))
+  :held(_, place) | :on_print(place) => Places { marks: none, press: place, tap: place }
+  :by_pointer(_, last) | :away(last) => Places { marks: none, press: last, tap: none }
+}
+
+fn marked(place: Point) -> Places { Places { marks: place, press: place, tap: place } }
+
+pub live holder: Holder? = if @aim is :held(by, _) { by } else { none }
+pub live is_pointing_off_pins = @aim is :by_pointer(_, _) and @places.marks is none
 
 // The hand only holds an object for the player, and keeps to the Size and Turn that are shown.
 tested claim @holder is not none or @toy.hand?.phase != :holding
@@ -34,36 +60,22 @@ tested claim @holder is not none or @toy.hand?.phase != :holding
 tested claim @toy.hand?.phase != :holding
   or @toy.hand?.goal() == (F64(choice.size) / 100.0, F64(choice.turn))
 
-pub var aim: Aim? = none
-var kept_place = point(0.0, 0.0)
-
-// Where the next press would go.
-live cursor: Point? = match @aim {
-  some(:place(place)) => place
-  some(:spot(spot)) if is_over_pins(spot) => place_at(spot)
-  else => none
-}
-
-// Where the player last aimed, which is kept when the cursor goes.
-pub live last_place = @cursor else @kept_place
-
-// Where T would tap, unless that's the top of the frame.
-live tap_place: Point? = if @holder is not none or @aim == :print { @kept_place } else { @cursor }
-
-tested claim @toy.hand?.phase != :holding or @tap_place == @toy.hand?.stroke.aim
+// T taps at an object that's held.
+tested claim @toy.hand?.phase != :holding or @places.tap == @toy.hand?.stroke.aim
 
 pub live scene = Scene { pins: @toy.board.pins, tilt: @toy.tilt, taps: @toy.taps, marks: marks() }
 pub live standing_count = @toy.board.standing_count()
 pub live loose_count = @toy.board.loose_count(pull_at(@toy.wanted_tilt))
 
-// An object that's pressed from behind needs no marks, since its relief shows where it is.
+// An object that's in the hand is marked in place of the next print. From behind it needs no marks,
+// since its relief shows where it is.
 fn marks() -> List<Depth>? {
   if @toy.hand is some(held) {
     if held.stroke.side == :back { return none }
     return marks_of(held.stroke.shape, @toy.board.pressed.reach)
   }
 
-  stroke = try choice.stroke_at(try @cursor)
+  stroke = try choice.stroke_at(try @places.marks)
   marks_of(stroke.shape, stroke.shape.reach(stroke.pose, travel))
 }
 
@@ -119,11 +131,36 @@ pub fn target_at(spot: Point) -> Target? {
 
 pub fn is_over_pins(spot: Point) -> Bool { target_at(spot)?.part == :pins }
 
-pub fn hover(wanted: Aim?) {
+// These four move the aim, unless an object is held.
+pub fn aim_by_keys(motion: Point) {
   claim @toy.board.pins == old @toy.board.pins
 
-  @kept_place = @last_place
-  @aim = wanted
+  if @holder is none { @aim = :by_keys(kept_in_frame(@places.press + motion)) }
+}
+
+pub fn aim_by_pointer(spot: Point) {
+  claim @toy.board.pins == old @toy.board.pins
+
+  if @holder is none and not is_lingering(spot) { @aim = :by_pointer(spot, @places.press) }
+}
+
+pub fn aim_away() {
+  claim @toy.board.pins == old @toy.board.pins
+
+  if @holder is none { @aim = :away(@places.press) }
+}
+
+// A finger leaves whenever it's lifted. After a print, that's only its way of letting go.
+pub fn lift_finger() {
+  claim @toy.board.pins == old @toy.board.pins
+
+  if @aim is not :on_print(_) { aim_away() }
+}
+
+// The marks stay off a print that's just been made, until the pointer really moves on.
+fn is_lingering(spot: Point) -> Bool {
+  (:on_print(place) | :away(place)) = @aim else return false
+  is_over_pins(spot) and distance(place_at(spot), place) < aim_slack
 }
 
 // Whether any object that's being held has the Size and Turn that are shown, or is on its way to
@@ -141,9 +178,7 @@ pub fn grab(by: Holder, place: Point) {
 
   if @holder is not none { return }
   @toy.grab(choice.stroke_at(place) else return)
-  @holder = by
-  @aim = none
-  @kept_place = place
+  @aim = :held(by, place)
 }
 
 // Drags the object this far, if this is who has it.
@@ -151,8 +186,9 @@ pub fn drag(by: Holder, motion: Point) {
   claim @toy.board.pins == old @toy.board.pins
 
   if @holder != by { return }
-  @kept_place = kept_in_frame(@kept_place + motion)
-  @toy.drag(@kept_place)
+  place = kept_in_frame(@places.press + motion)
+  @aim = :held(by, place)
+  @toy.drag(place)
 }
 
 pub fn resize(percent: Int) {
@@ -188,19 +224,22 @@ fn adjust_held(turn_by: Int) {
   @toy.adjust(shown.size, shown.degrees, turn_by)
 }
 
+// The player lets go, if this is who has the object. The aim rests on its print.
 pub fn let_go(by: Holder) {
   claim @toy.board.pins == old @toy.board.pins
 
   if @holder != by { return }
-  drop()
-  @aim = :print
+  @aim = :on_print(@places.press)
+  @toy.let_go()
 }
 
-pub fn drop() {
+// Takes the object from whoever has it, for when the page may never hear them let go. They've left
+// the board, so the aim doesn't rest on the print.
+pub fn take_away() {
   claim @toy.board.pins == old @toy.board.pins
   claim @toy.hand?.phase != :holding
 
-  @holder = none
+  if @aim is :held(_, place) { @aim = :away(place) }
   @toy.let_go()
 }
 
@@ -230,7 +269,7 @@ pub fn tap(place: Point) {
 pub fn tap_top() { tap(point(F64(Random.below(81) - 40), -outer_corner.y)) }
 
 pub fn tap_at_marks() {
-  if @tap_place is some(place) { tap(place) } else { tap_top() }
+  if @places.tap is some(place) { tap(place) } else { tap_top() }
 }
 
 task keep_time {

@@ -3,7 +3,7 @@ import browser
 import ./camera { picture_width }
 import ./forces { Tilt }
 import ./play { is_over_pins, place_at, target_at }
-import ./point { Point, distance, point }
+import ./point { Point, point }
 import ./stray_clicks
 
 const left_button = 0
@@ -28,8 +28,7 @@ var is_held_by_touch = false
 pub live is_finger_holding = play.holder is some(:pointer(_)) and @is_held_by_touch
 
 // Whether the pointer would take hold of the frame, or already has.
-pub live is_on_frame = play.holder is none
-  and (@tilter is not none or (play.aim is some(:spot(spot)) and not is_over_pins(spot)))
+pub live is_on_frame = play.holder is none and (@tilter is not none or play.is_pointing_off_pins)
 
 fn offset_of(event: PointerEvent) -> Point { point(event.x, event.y) }
 fn spot_of(event: PointerEvent) -> Point { offset_of(event) * (picture_width / event.width) }
@@ -72,9 +71,9 @@ fn follow(event: PointerEvent) {
     play.drag(:pointer(event.id), place_at(spot) - place_at(@held_spot))
     @held_spot = spot
   } else if @tilter is not none {
-    play.hover(none)
-  } else if play.holder is none and not is_on_fresh_print(spot) {
-    play.hover(:spot(spot))
+    play.aim_away()
+  } else {
+    play.aim_by_pointer(spot)
   }
 
   if @tilter is some(held) and held.id == event.id {
@@ -88,15 +87,8 @@ fn follow(event: PointerEvent) {
   }
 }
 
-// The cursor's marks stay off a print that's just been made, until the pointer really moves on.
-fn is_on_fresh_print(spot: Point) -> Bool {
-  is_unmarked = play.aim is none or play.aim == :print
-  is_unmarked and is_over_pins(spot) and distance(place_at(spot), play.last_place) < 3.0
-}
-
-// A finger leaves whenever it's lifted, which is only its way of letting go.
 pub fn leave(event: PointerEvent) {
-  if not (event.touch and play.aim == :print) { play.hover(none) }
+  if event.touch { play.lift_finger() } else { play.aim_away() }
 }
 
 pub fn up(event: PointerEvent) {
@@ -124,6 +116,6 @@ task release_on_blur {
   loop {
     await Window.wait_for(["blur"])
     @tilter = none
-    play.drop()
+    play.take_away()
   }
 }
