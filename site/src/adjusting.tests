@@ -229,6 +229,20 @@ test "a finger chooses another thing and slides Size while the mouse holds the o
   expect ring(depths, middle, 4.5).all(depth => depth <= 50)
 }
 
+// The browser makes no click while two fingers are down, and gives a lone one some slack.
+test "while the mouse holds the object, a finger is a second one to the drawer but not to a slider" {
+  set_time_limit(2m)
+  tab = open_tall_board("Fingertip")
+  hold_at_middle(tab, :mouse)
+  knob = knob_of(tab, "Size")
+  tab.finger_down("Size", knob.x, knob.y)
+  tab.finger_move("Size", knob.x + 9.0, knob.y)
+  expect tab.value("Size") == "100"
+  second_finger_down(tab, "Face")
+  tab.finger_up(finger: 2)
+  expect chosen(tab) == ["Face"] and is_object_in(tab)
+}
+
 test "a second finger that slides off a compartment doesn't choose it" {
   set_time_limit(2m)
   tab = open_board()

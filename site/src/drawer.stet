@@ -3,7 +3,7 @@ import browser
 import ./choice { Item }
 import ./mould { Mould }
 import ./play
-import ./stray_clicks
+import ./pointer
 import ./things { Thing }
 import ./thumbnail
 
@@ -32,11 +32,10 @@ pub view Compartment(item: Item, label: Str, mould: Frozen<Mould>?, ...button) {
   </button>
 }
 
-// A browser makes no click of a finger's tap while another finger is holding the object in.
+// Choosing twice does no harm, so this needn't know whether the browser will make a click too.
 fn is_second_finger_tap(event: PointerEvent) -> Bool {
-  if stray_clicks.pointer_id == event.id { return false }
   is_inside = 0.0 <= event.x <= event.width and 0.0 <= event.y <= event.height
-  event.touch and is_inside and play.holder is some(:pointer(_))
+  is_inside and pointer.is_second_finger(event, beside_mouse: true)
 }
 
 fn paint(canvas: HTMLCanvasElement, mould: Mould) {

@@ -25,13 +25,20 @@ var tilter: Tilter? = none
 var held_spot = point(0.0, 0.0)
 var is_held_by_touch = false
 
-pub live is_finger_holding = play.holder is some(:pointer(_)) and @is_held_by_touch
-
 // Whether the pointer would take hold of the frame, or already has.
 pub live is_on_frame = play.holder is none and (@tilter is not none or play.is_pointing_off_pins)
 
-fn offset_of(event: PointerEvent) -> Point { point(event.x, event.y) }
-fn spot_of(event: PointerEvent) -> Point { offset_of(event) * (picture_width / event.width) }
+// A spot is in the picture's own units, however many pixels the canvas has.
+fn canvas_pixel_of(event: PointerEvent) -> Point { point(event.x, event.y) }
+fn spot_of(event: PointerEvent) -> Point { canvas_pixel_of(event) * (picture_width / event.width) }
+
+// Whether this is a finger on a control while another finger holds the object in. A browser makes
+// no click of its tap and may not slide a knob for it, so the control has to follow it. A stray
+// finger doesn't count. With `beside_mouse`, a mouse or a pen may be holding the object instead.
+pub fn is_second_finger(event: PointerEvent, beside_mouse: Bool = false) -> Bool {
+  is_held = play.holder is some(:pointer(_)) and (@is_held_by_touch or beside_mouse)
+  is_held and event.touch and not stray_clicks.is_stray(event)
+}
 
 pub fn down(event: PointerEvent) {
   if stray_clicks.is_stray(event) { return }
@@ -39,7 +46,11 @@ pub fn down(event: PointerEvent) {
   if event.button != left_button { return }
   if not is_over_pins(spot_of(event)) {
     if @tilter is none {
-      @tilter = Tilter { id: event.id, from: offset_of(event), from_tilt: play.toy.wanted_tilt }
+      @tilter = Tilter {
+        id: event.id,
+        from: canvas_pixel_of(event),
+        from_tilt: play.toy.wanted_tilt,
+      }
     }
   } else if play.holder is none {
     @held_spot = spot_of(event)
@@ -64,7 +75,8 @@ fn hear_other_button(event: PointerEvent) {
 }
 
 fn follow(event: PointerEvent) {
-  if event.touch and stray_clicks.pointer_id == event.id { return }
+  // A mouse aims wherever it is, even after a stray press.
+  if event.touch and stray_clicks.is_stray(event) { return }
   spot = spot_of(event)
   if play.holder == :pointer(event.id) {
     // It goes as far as the pointer has, since a tilt may have swung it out from under the pointer.
@@ -77,7 +89,7 @@ fn follow(event: PointerEvent) {
   }
 
   if @tilter is some(held) and held.id == event.id {
-    motion = offset_of(event) - held.from
+    motion = canvas_pixel_of(event) - held.from
     if held.has_dragged or motion.length() > tap_slack {
       @tilter = Tilter { ..held, has_dragged: true }
       play.lean(

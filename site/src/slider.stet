@@ -10,20 +10,19 @@ pub view Slider(setting: Int, min: Int, max: Int, on.slide: Int, ...input) {
   // The browser ignores a finger whose first move is up or down, which it takes for a scroll. It
   // allows a lone finger some slack before it judges that, but a second finger none.
   fn follow(event: PointerEvent) {
-    if stray_clicks.pointer_id == event.id { return }
-    if event.touch and pointer.is_finger_holding { @second_finger = event.id }
+    if pointer.is_second_finger(event) { @second_finger = event.id }
     if @second_finger != event.id { return }
     if move_knob(event, min, max) is some(moved) { on.slide(moved) }
   }
 
-  // The browser moves the knob by a finger's touch events, whatever became of its pointer's.
+  // The browser moves the knob by a finger's touch events, so a stray finger's are canceled.
   <input
     type="range"
     min={min}
     max={max}
     value={setting}
     on.input={on.slide(value)}
-    on.touchstart={if stray_clicks.pointer_id is not none { event.prevent_default() }}
+    on.touchstart={stray_clicks.cancel_if_stray(event)}
     on.pointermove={follow(event)}
     on.pointerup={@second_finger = none}
     on.pointercancel={@second_finger = none}
