@@ -98,7 +98,8 @@ pub spec fn Board.is_disturbed(self, hole: Hole, solid: Solid) -> Bool {
   is_inside(@pins[hole], solid) or any other in neighbors(hole) { is_inside(@pins[other], solid) }
 }
 
-spec fn is_stuck(pin: Pin, pull: Pull, jolts: [Jolt]) -> Bool {
+// Whether gravity and taps don't overcome a pin's friction.
+pub spec fn is_stuck(pin: Pin, pull: Pull, jolts: [Jolt]) -> Bool {
   require jolts.size == hole_count
 
   pull.abs() + jolts[pin.hole] <= pin.friction
@@ -201,7 +202,7 @@ pub fn Board.slip(edit self, pull: Pull, jolts: [Jolt]) {
 
   // Only a pin whose friction has been overcome is released.
   claim every pin in old @pins {
-    if pull.abs() + jolts[pin.hole] <= pin.friction { @pins[pin.hole] == pin }
+    if is_stuck(pin, pull, jolts) { @pins[pin.hole] == pin }
   }
 
   // No pin slides uphill.

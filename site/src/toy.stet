@@ -1,5 +1,5 @@
 // The board on its stand, and all that's being done to it. Time passes in ticks, 60 to a second.
-import ./board { Board, Jolt, Pin, Side, is_free, is_inside, is_released }
+import ./board { Board, Jolt, Pin, Side, is_free, is_inside, is_released, is_stuck }
 import ./forces { Tap, Tilt, pull_at }
 import ./hand { Adjustment, Hand, Stroke, adjusting_ticks }
 import ./holes { Hole, hole_count }
@@ -88,10 +88,8 @@ pub fn Toy.is_at_rest(self) -> Bool {
   claim if result { @hand is none and @queue.is_empty() and @taps.is_empty() }
   claim if result { @tilt == @wanted_tilt }
 
-  @is_left_alone() and @tilt == @wanted_tilt and @is_settled
+  @hand is none and @queue.is_empty() and @taps.is_empty() and @tilt == @wanted_tilt and @is_settled
 }
-
-fn Toy.is_left_alone(self) -> Bool { @hand is none and @queue.is_empty() and @taps.is_empty() }
 
 // Starts to press an object, which stays in until `let_go`.
 pub fn Toy.grab(edit self, take stroke: Stroke) {
@@ -188,35 +186,49 @@ spec fn after_steps(hand: Hand?) -> Hand? {
   if last.phase == :withdrawing and last.sunk == 0 { none } else { last }
 }
 
+// Moves the hand, swings the board, lets the pins slip and ages the taps. Its claims come in that
+// order too, after two about the tick as a whole.
 pub fn Toy.tick(edit self) {
+  spec hand = old @working_hand()
   spec jolts = forces.jolts(old @taps)
+
+  // It ends, and a toy that's at rest loses nothing by not ticking.
   claim terminates
+  claim if old @is_at_rest() { @board.pins == old @board.pins and @is_at_rest() }
+
+  // The hand ends at its last step, and it's only emptied once the object is right out.
+  claim identical(@hand, after_steps(hand))
+
+  // The hand takes waiting strokes in order, and only when it's free.
+  claim if old @hand is none and not old @queue.is_empty() {
+    identical(@queue[..], (old @queue)[1..])
+  } else {
+    identical(@queue, old @queue)
+  }
+
+  // The board swings toward the tilt that was asked for, and never past it.
+  claim min(old @tilt, @wanted_tilt) <= @tilt <= max(old @tilt, @wanted_tilt)
+  claim @tilt == @wanted_tilt or @tilt != old @tilt
 
   // A stuck pin stays put, unless the object meets it or a neighbor. Even then it's only pushed.
   claim every pin in old @board.pins {
-    if pull_at(@tilt).abs() + jolts[pin.hole] <= pin.friction {
+    if is_stuck(pin, pull_at(@tilt), jolts) {
       now = @board.pins[pin.hole]
-      if old @is_undisturbed(pin.hole) {
-        now == pin
-      } else {
-        is_only_pushed(pin, now, old @working_hand())
+      if old @is_undisturbed(pin.hole) { now == pin } else { is_only_pushed(pin, now, hand) }
+    }
+  }
+
+  // A stuck pin isn't dragged past a plate, which goes in too slowly for that.
+  claim every pin in old @board.pins {
+    if is_stuck(pin, pull_at(@tilt), jolts) { is_within_plate(pin, @board.pins[pin.hole], hand) }
+  }
+
+  // A stuck pin keeps the object's whole wake, since the object goes through no pin on its way.
+  claim if hand is some(held) {
+    every pin in @board.pins {
+      if is_stuck(pin, pull_at(@tilt), jolts) {
+        every step in held.next_steps() { not is_inside(pin, step.solid()) }
       }
-    }
-  }
-
-  // A plate goes in so slowly that no stuck pin is dragged past it.
-  claim every pin in old @board.pins {
-    if pull_at(@tilt).abs() + jolts[pin.hole] <= pin.friction {
-      is_within_plate(pin, @board.pins[pin.hole], old @working_hand())
-    }
-  }
-
-  // A pin goes downhill or stays, unless an object that's downhill of it pushes it up.
-  claim every pin in old @board.pins {
-    depth = @board.pins[pin.hole].depth
-    uphill = if @tilt > 0 { Side.back } else { Side.front }
-    if old @is_undisturbed(pin.hole) or (old @working_hand())?.stroke.side == uphill {
-      if @tilt > 0 { depth >= pin.depth } else { depth <= pin.depth }
     }
   }
 
@@ -229,7 +241,7 @@ pub fn Toy.tick(edit self) {
     }
   }
 
-  // Between those limits, it's the stuck neighbors that decide.
+  // For a pin that's between stuck and that loose, it's the stuck neighbors that decide.
   claim every pin in old @board.pins {
     if old @is_undisturbed(pin.hole) {
       (@board.pins[pin.hole] != pin)
@@ -237,38 +249,14 @@ pub fn Toy.tick(edit self) {
     }
   }
 
-  // A toy that's at rest loses nothing by not ticking.
-  claim if old @is_at_rest() { @board.pins == old @board.pins and @is_at_rest() }
-
-  // With no object and no tap, a pin only moves if the tilt's pull is more than its friction.
-  claim if old @is_left_alone() {
-    every pin in old @board.pins {
-      if pull_at(@tilt).abs() <= pin.friction { @board.pins[pin.hole] == pin }
+  // Any pin goes downhill or stays, unless an object that's downhill of it pushes it up.
+  claim every pin in old @board.pins {
+    depth = @board.pins[pin.hole].depth
+    uphill = if @tilt > 0 { Side.back } else { Side.front }
+    if old @is_undisturbed(pin.hole) or hand?.stroke.side == uphill {
+      if @tilt > 0 { depth >= pin.depth } else { depth <= pin.depth }
     }
   }
-
-  // The hand ends at its last step, and it's only emptied once the object is right out.
-  claim identical(@hand, after_steps(old @working_hand()))
-
-  // Waiting strokes are taken in order, and only by a hand that's free.
-  claim if old @hand is none and not old @queue.is_empty() {
-    identical(@queue[..], (old @queue)[1..])
-  } else {
-    identical(@queue, old @queue)
-  }
-
-  // The object goes through no pin on its way, so the stuck ones keep the whole of its wake.
-  claim if old @working_hand() is some(held) {
-    every pin in @board.pins {
-      if pull_at(@tilt).abs() + jolts[pin.hole] <= pin.friction {
-        every step in held.next_steps() { not is_inside(pin, step.solid()) }
-      }
-    }
-  }
-
-  // The board swings toward the tilt that was asked for, and never past it.
-  claim min(old @tilt, @wanted_tilt) <= @tilt <= max(old @tilt, @wanted_tilt)
-  claim @tilt == @wanted_tilt or @tilt != old @tilt
 
   // Every tap goes on, a tick older, until it's spent. No other appears.
   claim every tap in old @taps {
