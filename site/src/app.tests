@@ -1,8 +1,8 @@
 import test_tabs { BrowserTab, css, open_blank_tab, wait }
 import ./board { Depth }
 import ./helpers {
-  all_depths, canvas, looks_raised, open_board, open_page, pixel_of, point_at, press_at, roll,
-  standing,
+  all_depths, canvas, depths_now, discard, last_message, looks_raised, open_board, open_page,
+  pixel_of, point_at, press_at, roll, standing,
 }
 import ./holes { position }
 import ./point { Point, point }
@@ -17,6 +17,30 @@ test "a horse walks over the board when the page opens" {
 
   // Five prints at 84% of the natural size have about 520 pins each.
   expect 2400 < standing(tab) < 2800
+}
+
+test "the example in README.md runs as shown" {
+  set_time_limit(2m)
+  tab = open_page()
+  roll(tab, "Roll flat")
+  tab.click("Scallop")
+  press_at(tab, 0.0, 0.0)
+  (shell, count) = (depths_now(tab), standing(tab))
+  tab.click("Take a cast")
+  expect last_message(tab) == "Cast 1 is on the shelf."
+  tab.type("Tilt", "-60")
+  wait(2s)
+  expect 0 < standing(tab) < count / 4
+  for _ in 0..5 {
+    tab.click("Tap")
+    wait(500ms)
+  }
+
+  expect tab.texts(css("#standing")) == ["0 of 7,200 pins out"]
+  for button in ["Stand it up", "Cast 1", "Put back"] { tab.click(button) }
+  wait(4s)
+  discard(tab, "Cast 1")
+  expect depths_now(tab) == shell
 }
 
 test "the hoofprints are there from the start for someone who asks for less motion" {
