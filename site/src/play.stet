@@ -22,7 +22,8 @@ const aim_slack = 3.0
 
 pub type Holder = pointer(id: Int) | keyboard
 
-// Where the player is aiming. A place is on the board, and a spot is in the picture.
+// Where the player is aiming. A place is on the board, and a spot is in the picture. `last` is the
+// place that was aimed at before.
 type Aim =
   | by_keys(Point)
   // The board may swing under a pointer, and take the pins from under it.
